@@ -1,0 +1,75 @@
+// Pages for the other tests, both written by hand and generated.
+import ./page { Content, Object, Page, Photo }
+import ./rect { Coordinate, Length, Rect }
+
+pub fn at(x: Coordinate, y: Coordinate, width: Length, height: Length) -> Rect {
+  Rect { x, y, width, height }
+}
+
+pub fn photo(name: Str, frame: Rect, layer: Coordinate = 0, picture: [u8] = []) -> Object {
+  Object { frame, layer, content: :photo(Photo { name, picture }) }
+}
+
+pub fn text(wording: Str, frame: Rect, layer: Coordinate = 0) -> Object {
+  Object { frame, layer, content: :text(wording) }
+}
+
+pub fn sticker(name: Str, frame: Rect, layer: Coordinate = 0) -> Object {
+  Object { frame, layer, content: :sticker(name) }
+}
+
+const corner = Rect { x: 0, y: 0, width: 1, height: 1 }
+
+pub fn group(members: u16, frame: Rect = corner, layer: Coordinate = 0) -> Object {
+  Object { frame, layer, content: :group(members) }
+}
+
+pub fn page_of(objects: [Object]) -> Page { Page { width: 300, height: 200, objects } }
+
+// Has every kind of object, a group inside a group, and an object after both have ended.
+pub fn varied_page() -> Page {
+  page_of([
+    group(4, at(10, 20, 100, 100), layer: 5),
+    photo("beach.jpg", at(15, 25, 80, 60), layer: 6, picture: [0xff, 0xd8, 0xff, 0]),
+    group(1, at(5, 90, 80, 10), layer: 3),
+    text("Zoë, 1998", at(15, 88, 80, 10), layer: -1),
+    sticker("shell", at(-4, 18, 12, 12), layer: 9),
+    text("Summer", at(200, 5, 80, 10)),
+  ])
+}
+
+// Generated objects lie on a small, coarse grid, so that they often touch, tie and hide each other.
+pub const grid_mm = 7
+
+pub type Cell = Int where -2 <= it <= 12
+pub type Cells = Int where 1 <= it <= 8
+pub type Few = Int where 0 <= it <= 5
+pub type SketchKind = photo | text | sticker | group(members: Few)
+pub data Sketch { kind: SketchKind, x: Cell, y: Cell, width: Cells, height: Cells, layer: Few }
+
+// Each object is named for its index, and each group is cut to fit in the groups around it.
+pub fn sketched_page(sketches: [Sketch]) -> Page {
+  var objects = List<Object>(), group_ends: List<Int> = [sketches.size]
+  for index, sketch in sketches {
+    content: Content = match sketch.kind {
+      :photo => :photo(Photo { name: "photo{index}", picture: [] })
+      :text => :text("text{index}")
+      :sticker => :sticker("sticker{index}")
+      :group(members) => {
+        var end = index + 1 + members
+        for outer_end in group_ends {
+          if outer_end > index { end = min(end, outer_end) }
+        }
+
+        group_ends.push(end)
+        :group(u16(end - index - 1))
+      }
+    }
+
+    frame =
+      at(sketch.x * grid_mm, sketch.y * grid_mm, sketch.width * grid_mm, sketch.height * grid_mm)
+    objects.push(Object { frame, layer: sketch.layer, content })
+  }
+
+  page_of(objects)
+}
