@@ -13,3 +13,21 @@ pub type Content =
 pub data Object { frame: Rect, layer: Coordinate, content: Content }
 
 pub data Page { width: Length, height: Length, objects: List<Object> }
+
+// How many of the following objects this one holds. That's none unless it's a group.
+pub fn Object.members(self) -> Int {
+  if @content is :group(members) { members } else { 0 }
+}
+
+pub spec fn holds(objects: [Object], group: Int, member: Int) -> Bool {
+  0 <= group < objects.size and group < member <= group + objects[group].members()
+}
+
+// A group that starts inside another also ends inside it.
+pub spec fn groups_nest(objects: [Object]) -> Bool {
+  every inner in 0..objects.size {
+    every outer in 0..inner {
+      if holds(objects, outer, inner) { holds(objects, outer, inner + objects[inner].members()) }
+    }
+  }
+}
