@@ -31,3 +31,7 @@ pub spec fn groups_nest(objects: [Object]) -> Bool {
     }
   }
 }
+
+pub spec fn is_photo(objects: [Object], index: Int) -> Bool {
+  0 <= index < objects.size and objects[index].content is :photo(_)
+}

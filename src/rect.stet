@@ -4,3 +4,63 @@ pub type Coordinate = Int where -(1 << 31) <= it < (1 << 31)
 pub type Length = Int where 1 <= it <= 65_535
 
 pub data Rect { x: Coordinate, y: Coordinate, width: Length, height: Length }
+
+pub spec fn Rect.has(self, x: Int, y: Int) -> Bool {
+  @x <= x < @x + @width and @y <= y < @y + @height
+}
+
+// A Coordinate, or one with a Length added.
+pub type Edge = Int where -(1 << 32) <= it <= 1 << 32
+
+pub data Span { start: Edge, end: Edge } where start < end
+
+// A rectangle given by its edges, which is easier to cut up and measure.
+pub data Patch { across: Span, down: Span }
+
+pub fn Rect.patch(self) -> Patch {
+  Patch {
+    across: Span { start: @x, end: @x + @width },
+    down: Span { start: @y, end: @y + @height },
+  }
+}
+
+pub fn Span.overlap(self, other: Span) -> Int {
+  max(0, min(@end, other.end) - max(@start, other.start))
+}
+
+pub spec fn Patch.has(self, x: Int, y: Int) -> Bool {
+  @across.start <= x < @across.end and @down.start <= y < @down.end
+}
+
+pub fn Patch.overlaps(self, other: Patch) -> Bool {
+  @across.overlap(other.across) > 0 and @down.overlap(other.down) > 0
+}
+
+// Returns what's left of this patch around the hole, as patches that don't overlap each other.
+pub fn Patch.without(self, hole: Patch) -> List<Patch> {
+  claim every x: Int, y: Int {
+    result.any(part => part.has(x, y)) == (@has(x, y) and not hole.has(x, y))
+  }
+
+  if not @overlaps(hole) { return [self] }
+
+  var parts = List<Patch>()
+  if @down.start < hole.down.start {
+    parts.push(Patch { across: @across, down: Span { start: @down.start, end: hole.down.start } })
+  }
+
+  if hole.down.end < @down.end {
+    parts.push(Patch { across: @across, down: Span { start: hole.down.end, end: @down.end } })
+  }
+
+  down = Span { start: max(@down.start, hole.down.start), end: min(@down.end, hole.down.end) }
+  if @across.start < hole.across.start {
+    parts.push(Patch { across: Span { start: @across.start, end: hole.across.start }, down })
+  }
+
+  if hole.across.end < @across.end {
+    parts.push(Patch { across: Span { start: hole.across.end, end: @across.end }, down })
+  }
+
+  parts
+}

@@ -1,0 +1,52 @@
+// Which parts of a photo can be seen. Only other photos hide it, since the rectangle of a sticker
+// or a text may be mostly clear.
+import ./page { Object, is_photo }
+import ./rect { Patch }
+
+spec fn hides_at(objects: [Object], front: Int, back: Int, x: Int, y: Int) -> Bool {
+  is_photo(objects, front)
+    and is_photo(objects, back)
+    and objects[front].frame.has(x, y)
+    and (objects[front].layer > objects[back].layer
+      or (objects[front].layer == objects[back].layer and front > back))
+}
+
+// Whether someone who looks at this point of the page sees this photo.
+pub spec fn shows_at(objects: [Object], photo: Int, x: Int, y: Int) -> Bool {
+  is_photo(objects, photo)
+    and objects[photo].frame.has(x, y)
+    and every other in 0..objects.size { not hides_at(objects, other, photo, x, y) }
+}
+
+// Returns patches that don't overlap each other. There are none if the photo is completely hidden.
+pub fn visible_parts(objects: [Object], photo: Int) -> List<Patch> {
+  proved require is_photo(objects, photo)
+  claim every x: Int, y: Int {
+    result.any(part => part.has(x, y)) == shows_at(objects, photo, x, y)
+  }
+
+  layer = objects[photo].layer
+  whole = objects[photo].frame.patch()
+  var parts: List<Patch> = [whole]
+  for index, other in objects {
+    invariant every x: Int, y: Int {
+      parts.any(part => part.has(x, y))
+        == (whole.has(x, y) and every done in 0..index { not hides_at(objects, done, photo, x, y) })
+    }
+
+    if other.content is not :photo(_) or (other.layer, index) <= (layer, photo) { continue }
+    cover = other.frame.patch()
+    if cover.overlaps(whole) { parts = cut_out(parts, cover) }
+    if parts.is_empty() { break }
+  }
+
+  parts
+}
+
+fn cut_out(parts: [Patch], hole: Patch) -> List<Patch> {
+  claim every x: Int, y: Int {
+    result.any(part => part.has(x, y)) == (parts.any(part => part.has(x, y)) and not hole.has(x, y))
+  }
+
+  parts.flat_map(part => part.without(hole))
+}
