@@ -35,3 +35,22 @@ pub spec fn groups_nest(objects: [Object]) -> Bool {
 pub spec fn is_photo(objects: [Object], index: Int) -> Bool {
   0 <= index < objects.size and objects[index].content is :photo(_)
 }
+
+// Returns the indexes in start..end that are photos.
+pub fn photos_between(objects: [Object], start: Int, end: Int) -> List<Int> {
+  require 0 <= start <= end <= objects.size
+  claim every index: Int {
+    result.has(index) == (start <= index < end and is_photo(objects, index))
+  }
+
+  claim every later in 0..result.size {
+    every earlier in 0..later { result[earlier] < result[later] }
+  }
+
+  var photos = List<Int>()
+  for index in start..end {
+    if objects[index].content is :photo(_) { photos.push(index) }
+  }
+
+  photos
+}
