@@ -24,6 +24,16 @@ pub fn Rect.patch(self) -> Patch {
   }
 }
 
+pub fn Span.length(self) -> Int { @end - @start }
+
+pub fn Span.gap(self, other: Span) -> Int {
+  max(0, max(@start, other.start) - min(@end, other.end))
+}
+
+fn Span.stretched_over(self, other: Span) -> Span {
+  Span { start: min(@start, other.start), end: max(@end, other.end) }
+}
+
 pub fn Span.overlap(self, other: Span) -> Int {
   max(0, min(@end, other.end) - max(@start, other.start))
 }
@@ -31,6 +41,21 @@ pub fn Span.overlap(self, other: Span) -> Int {
 pub spec fn Patch.has(self, x: Int, y: Int) -> Bool {
   @across.start <= x < @across.end and @down.start <= y < @down.end
 }
+
+pub fn Patch.area(self) -> Int { @across.length() * @down.length() }
+
+pub fn Patch.shared_area(self, other: Patch) -> Int {
+  @across.overlap(other.across) * @down.overlap(other.down)
+}
+
+// The distance across plus the distance down, from edge to edge.
+pub fn Patch.gap(self, other: Patch) -> Int { @across.gap(other.across) + @down.gap(other.down) }
+
+pub fn Patch.stretched_over(self, other: Patch) -> Patch {
+  Patch { across: @across.stretched_over(other.across), down: @down.stretched_over(other.down) }
+}
+
+pub fn Patch.contains(self, other: Patch) -> Bool { @stretched_over(other) == self }
 
 pub fn Patch.overlaps(self, other: Patch) -> Bool {
   @across.overlap(other.across) > 0 and @down.overlap(other.down) > 0

@@ -12,14 +12,62 @@ spec fn hides_at(objects: [Object], front: Int, back: Int, x: Int, y: Int) -> Bo
 }
 
 // Whether someone who looks at this point of the page sees this photo.
-pub spec fn shows_at(objects: [Object], photo: Int, x: Int, y: Int) -> Bool {
+spec fn shows_at(objects: [Object], photo: Int, x: Int, y: Int) -> Bool {
   is_photo(objects, photo)
     and objects[photo].frame.has(x, y)
     and every other in 0..objects.size { not hides_at(objects, other, photo, x, y) }
 }
 
+pub spec fn is_hidden(objects: [Object], photo: Int) -> Bool {
+  every x: Int, y: Int { not shows_at(objects, photo, x, y) }
+}
+
+pub data VisiblePhoto {
+  index: Int,
+  parts: List<Patch>,
+  outline: Patch,     // the smallest rectangle around the parts
+  is_backdrop: Bool,  // whether another photo that can be seen lies wholly on this one
+}
+
+pub fn visible_photos(objects: [Object]) -> List<VisiblePhoto> {
+  claim every photo in result { not is_hidden(objects, photo.index) }
+  claim every index: Int {
+    is_hidden(objects, index) or result.any(photo => photo.index == index)
+  }
+
+  var photos = List<VisiblePhoto>()
+  for index, object in objects {
+    invariant every done in 0..index {
+      is_hidden(objects, done) or photos.any(photo => photo.index == done)
+    }
+
+    if object.content is :photo(_) and look_at(objects, index) is some(photo) { photos.push(photo) }
+  }
+
+  frames = photos.map(photo => objects[photo.index].frame.patch())
+  photos.map(photo => {
+    frame = objects[photo.index].frame.patch()
+    VisiblePhoto {
+      ..photo,
+      is_backdrop: frames.any(other => other != frame and frame.contains(other)),
+    }
+  })
+}
+
+fn look_at(objects: [Object], index: Int) -> VisiblePhoto? {
+  proved require is_photo(objects, index)
+  claim (result is none) == is_hidden(objects, index)
+  claim if result is some(photo) { photo.index == index }
+
+  parts = visible_parts(objects, index)
+  var outline = try parts.first()
+  prove shows_at(objects, index, outline.across.start, outline.down.start)
+  for part in parts { outline = outline.stretched_over(part) }
+  VisiblePhoto { index, parts, outline, is_backdrop: false }
+}
+
 // Returns patches that don't overlap each other. There are none if the photo is completely hidden.
-pub fn visible_parts(objects: [Object], photo: Int) -> List<Patch> {
+fn visible_parts(objects: [Object], photo: Int) -> List<Patch> {
   proved require is_photo(objects, photo)
   claim every x: Int, y: Int {
     result.any(part => part.has(x, y)) == shows_at(objects, photo, x, y)

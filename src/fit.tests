@@ -1,0 +1,47 @@
+import ./page { Object }
+import ./rect { Rect }
+import ./test_pages { at, photo }
+import ./visibility { visible_photos }
+
+const snap = photo("snap", at(0, 0, 100, 100))
+
+// Returns the gap and the cost for the first photo that can be seen.
+fn measure(caption: Rect, objects: [Object] = [snap]) -> (Int, Int) {
+  fit = Fit.of(caption.patch(), visible_photos(objects)[0])
+  (fit.gap, fit.cost)
+}
+
+test "a caption costs less the more of it lies on the photo" {
+  expect measure(at(10, 90, 40, 10)) == (0, 0)
+  expect measure(at(10, 95, 40, 10)) == (0, 10)
+  expect measure(at(10, 100, 40, 10)) == (0, 20)
+}
+
+test "distance counts alike on every side" {
+  caption = each(at(10, 103, 40, 10), at(10, -13, 40, 10), at(103, 10, 40, 10), at(-43, 10, 40, 10))
+  expect measure(caption) == (3, 23)
+}
+
+test "a caption costs more the less it lines up" {
+  expect measure(at(-50, 103, 200, 10)) == (3, 23)
+  expect measure(at(80, 103, 40, 10)) == (3, 33)
+  expect measure(at(104, 103, 40, 10)) == (7, 47)
+}
+
+test "the covered part of a photo counts for nothing" {
+  objects = [snap, photo("cover", at(30, -10, 100, 120))]
+  expect measure(at(50, 50, 40, 10), objects) == (20, 40)
+  expect measure(at(50, 113, 40, 10), objects) == (33, 73)
+}
+
+test "lying on a backdrop is worth no more than being near it" {
+  objects = [snap, photo("inset", at(10, 10, 30, 30))]
+  expect measure(at(10, 43, 30, 10), objects) == (10, 30)
+  expect measure(at(10, 103, 30, 10), objects) == (3, 23)
+}
+
+test "the largest and farthest rectangles can be measured" {
+  far = photo("far", at(-(1 << 31), -(1 << 31), 65_535, 65_535))
+  gap = 2 * ((1 << 32) - 65_536)
+  expect measure(at((1 << 31) - 1, (1 << 31) - 1, 65_535, 65_535), [far]) == (gap, gap + 40)
+}
