@@ -1,0 +1,78 @@
+import ./rect { Rect }
+import ./test_pages { at, group, photo, text }
+import ./visibility { visible_photos }
+
+const left = photo("left", at(0, 0, 100, 80))
+const right = photo("right", at(120, 0, 100, 80))
+const under_left = at(10, 83, 80, 10)
+const under_right = at(130, 83, 80, 10)
+
+// Adds a caption after the other objects, and finds its home.
+fn home(others: [Object], caption: Rect) -> Home {
+  objects = others + [text("caption", caption)]
+  home_of(objects, visible_photos(objects), others.size)
+}
+
+test "a caption goes to the photo that it's under" {
+  expect home([left, right], under_left) == :near(0)
+  expect home([left, right], under_right) == :near(1)
+}
+
+test "lining up beats being a little nearer" {
+  off_corner = photo("off corner", at(91, 101, 50, 50))
+  expect home([left, off_corner], at(10, 90, 80, 10)) == :near(0)
+}
+
+test "a caption on overlapping photos goes to the one in front" {
+  expect home([left, photo("front", at(50, 20, 100, 80))], at(52, 30, 40, 10)) == :near(1)
+}
+
+test "a caption under an inset goes to the inset, and one far from it to the backdrop" {
+  objects = [photo("backdrop", at(0, 0, 300, 200)), left]
+  expect home(objects, under_left) == :near(1)
+  expect home(objects, at(10, 90, 80, 10)) == :one_of([0, 1])
+  expect home(objects, at(10, 150, 80, 10)) == :near(0)
+}
+
+test "it asks until one photo is more than 5 mm nearer" {
+  expect home([left, right], at(105, 10, 10, 10)) == :one_of([0, 1])
+  expect home([left, right], at(103, 10, 9, 10)) == :one_of([0, 1])
+  expect home([left, right], at(103, 10, 8, 10)) == :near(0)
+}
+
+test "a question offers every photo that's tied" {
+  third = photo("third", at(240, 0, 50, 80))
+  expect home([left, right, third], at(0, 83, 290, 10)) == :one_of([0, 1, 2])
+}
+
+test "text more than 40 mm from every photo has none" {
+  expect home([left], at(10, 120, 80, 10)) == :near(0)
+  expect home([left], at(10, 121, 80, 10)) == :no_photo
+  expect home([], under_left) == :no_photo
+}
+
+test "a rival just out of reach still raises a question" {
+  expect home([left, photo("below", at(0, 171, 100, 80))], at(10, 120, 80, 10)) == :one_of([0, 1])
+}
+
+test "a caption stays with the only photo in its group, even a far or hidden one" {
+  expect home([left, group(2), right], under_left) == :grouped_with(2)
+  expect home([Object { ..left, layer: 1 }, group(2), left], under_left) == :grouped_with(2)
+}
+
+test "a caption grouped with several photos goes to one of them, at any distance" {
+  far = photo("far", at(900, 0, 100, 80))
+  farther = photo("farther", at(1900, 0, 100, 80))
+  expect home([left, group(3), farther, far], under_left) == :near(3)
+}
+
+test "a hidden photo doesn't win by being nearest" {
+  cover = photo("cover", at(0, 0, 150, 80))
+  expect home([left, cover], under_left) == :near(1)
+  expect home([Object { ..cover, layer: 1 }, group(3), left, right], under_left) == :near(3)
+}
+
+test "if every photo in its group is hidden, it asks about them all" {
+  cover = photo("cover", at(0, 0, 300, 80), layer: 1)
+  expect home([cover, group(3), left, right], under_right) == :one_of([2, 3])
+}
