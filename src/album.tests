@@ -1,4 +1,4 @@
-import ./test_pages { at, group, photo, text }
+import ./test_pages { Sketch, at, grid_mm, group, photo, sketched_page, text }
 
 test "an empty page makes an empty sheet" {
   expect arrange([]) == Sheet { entries: [], questions: [], other_text: [] }
@@ -28,4 +28,110 @@ test "photos and captions are in reading order, and repeated wording is kept" {
   expect sheet.questions
     == [Question { caption: Caption { index: 4, wording: "between" }, photos: [0, 1] }]
   expect sheet.other_text == [Caption { index: 5, wording: "far" }]
+}
+
+// The rest is a slow model of the rules in README.md. It paints the sketches onto a grid, and
+// measures by counting cells.
+type Point = (Int, Int)
+
+fn cells_of(sketch: Sketch) -> List<Point> {
+  List.filled_by(
+    sketch.width * sketch.height,
+    n => (sketch.x + n % sketch.width, sketch.y + n / sketch.width),
+  )
+}
+
+fn seen_cells(sketches: [Sketch]) -> Map<Int, List<Point>> {
+  var canvas = Map<Point, Int>()
+  for layer in 0..=5 {
+    for index, sketch in sketches {
+      if sketch.kind is not :photo or sketch.layer != layer { continue }
+      for cell in cells_of(sketch) { canvas[cell] = index }
+    }
+  }
+
+  var seen = Map<Int, List<Point>>()
+  for cell, index in canvas { seen.get_or_insert(index, []).push(cell) }
+  seen
+}
+
+fn model_gap(written: [Point], seen: [Point]) -> Int {
+  gaps = written.flat_map(
+    a => seen.map(b => max(0, (a.0 - b.0).abs() - 1) + max(0, (a.1 - b.1).abs() - 1))
+  )
+  grid_mm * (gaps.min() else panic("both have cells"))
+}
+
+fn model_misalignment(written: Set<Int>, seen: [Int]) -> Int {
+  lines = seen.sorted()
+  (first, last) = (lines[0], lines[lines.size - 1])
+  shorter = min(written.size, last - first + 1)
+  20 * (shorter - written.count(line => first <= line <= last)) / shorter
+}
+
+fn model_cost(written: [Point], seen: [Point], is_backdrop: Bool) -> Int {
+  out_of_line = min(
+    model_misalignment(Set.of(written.map(cell => cell.0)), seen.map(cell => cell.0)),
+    model_misalignment(Set.of(written.map(cell => cell.1)), seen.map(cell => cell.1)),
+  )
+  cells_off = written.count(cell => not seen.has(cell))
+  if is_backdrop and cells_off < written.size { return 30 + out_of_line }
+  model_gap(written, seen) + 20 * cells_off / written.size + out_of_line
+}
+
+// Returns the photos of the group with the fewest, among those that hold the caption and any photo.
+fn model_group(objects: [Object], caption: Int) -> List<Int> {
+  var fewest = List<Int>()
+  for index, object in objects {
+    :group(count) = object.content else continue
+    members = List.filled_by(Int(count), n => index + 1 + n)
+    photos = members.filter(member => objects[member].content is :photo(_))
+    if not members.has(caption) or photos.is_empty() { continue }
+    if fewest.is_empty() or photos.size < fewest.size { fewest = photos }
+  }
+
+  fewest
+}
+
+// Returns the caption's photo, or the photos that its question offers, or no photos.
+fn model_photos(sketches: [Sketch], seen: Map<Int, List<Point>>, caption: Int) -> List<Int> {
+  grouped = model_group(sketched_page(sketches).objects, caption)
+  rivals = seen.keys().sorted().filter(index => grouped.is_empty() or grouped.has(index))
+  if grouped.size == 1 or rivals.is_empty() { return grouped }
+
+  written = cells_of(sketches[caption])
+  if grouped.is_empty() and seen.all((_, cells) => model_gap(written, cells) > 40) { return [] }
+
+  costs = Map.of(rivals, index => {
+    frame = cells_of(sketches[index])
+    is_backdrop = seen.any(
+      (other, _) => other != index and cells_of(sketches[other]).all(cell => frame.has(cell))
+    )
+    (index, model_cost(written, seen.get(index) else panic("a rival is seen"), is_backdrop))
+  })
+
+  costs.filter_map((index, cost) => if costs.all((_, other) => cost <= other + 5) {
+    some(index)
+  } else {
+    none
+  })
+}
+
+test "every caption lands where the model puts it" (sketches: List<Sketch>) {
+  sheet = arrange(sketched_page(sketches).objects)
+  var found = sheet.questions.map(question => (question.caption.index, question.photos))
+  for caption in sheet.other_text { found.push((caption.index, [])) }
+  for entry in sheet.entries {
+    for caption in entry.captions { found.push((caption.index, [entry.photo])) }
+  }
+
+  seen = seen_cells(sketches)
+  var expected = List<(Int, List<Int>)>()
+  for index, sketch in sketches {
+    if sketch.kind is :text { expected.push((index, model_photos(sketches, seen, index))) }
+  }
+
+  expect found.sorted() == expected
+  expect sheet.entries.size == sketches.count(sketch => sketch.kind is :photo)
+  expect sheet.entries.all(entry => entry.is_hidden == not seen.has(entry.photo))
 }
