@@ -1,0 +1,103 @@
+import html
+import ./test_pages { Sketch, at, page_of, photo, sketched_page, sticker, text }
+
+fn album_of(pages: [Page]) -> Text {
+  chapters =
+    pages.map(page => Chapter { file_name: "page.scb", page, sheet: album.arrange(page.objects) })
+  var bytes = List<u8>()
+  write_album(chapters, piece => bytes.extend(piece))
+  bytes.into_text() else panic("an album is UTF-8")
+}
+
+// Reads the album as a browser would. Returns each wording with the id of the figure that it's in,
+// or the links of its question, or neither.
+fn wordings(source: Str) -> List<(Text, List<Text>)> {
+  var found = List<(Text, List<Text>)>(), photos = List<Text>(), is_in_wording = false
+  for token in html.tokens(source) {
+    match token {
+      :start(tag) => {
+        if tag.name == "figure" and tag.get("id") is some(id) { photos.push("#{id}") }
+        if tag.get("href") is some(link) { photos.push(link) }
+        is_in_wording = tag.get("class") == "wording"
+        if is_in_wording { found.push(("", photos)) }
+      }
+      :end(name) => {
+        is_in_wording = false
+        if name is "figure" | "div" | "ul" { photos.clear() }
+      }
+      :text(words) => if is_in_wording { found[found.size - 1].0.add(words) }
+      :comment(_) => {}
+    }
+  }
+
+  found
+}
+
+test "each text is written once, where its sheet puts it" (sketches: List<Sketch>) {
+  page = sketched_page(sketches)
+  sheet = album.arrange(page.objects)
+  var expected = List<(Text, List<Text>)>(), links = Map<Int, Text>()
+  for position, entry in sheet.entries {
+    link = "#page-2-photo-{position + 1}"
+    links[entry.photo] = link
+    for caption in entry.captions { expected.push((caption.wording, [link])) }
+  }
+
+  for question in sheet.questions {
+    offered =
+      links.filter_map((index, link) => if question.photos.has(index) { some(link) } else { none })
+    expected.push((question.caption.wording, offered))
+  }
+
+  for caption in sheet.other_text { expected.push((caption.wording, [])) }
+
+  source = album_of([page_of([]), page])
+  expect wordings(source) == expected
+  expect source.count("text") == sketches.count(sketch => sketch.kind is :text)
+}
+
+table Fragment | text: Str {
+  word         | "Zoë"
+  spaces       | "  "
+  line_end     | "\r\n"
+  tag          | "</p><script>"
+  comment      | "<!--"
+  reference    | "&amp;"
+  quotes       | "\"'"
+  control      | "\x1b\u{85}"
+  emoji        | "👵"
+}
+
+test "wording is unchanged in a caption, in a question and by itself" (fragments: List<Fragment>) {
+  words = fragments.map(fragment => fragment.text).join("")
+  page = page_of([
+    photo(words, at(0, 0, 100, 80)),
+    photo(words, at(120, 0, 100, 80), picture: "GIF89a"),
+    sticker(words, at(0, 0, 9, 9)),
+    text(words, at(10, 83, 80, 10)),
+    text(words, at(105, 10, 10, 10)),
+    text(words, at(0, 190, 80, 10)),
+  ])
+  expect wordings(album_of([page])).map(found => found.0) == [words, words, words]
+}
+
+test "a question names its photos, and the opening leads to it" {
+  row = List.filled_by(3, n => photo("snap", at(200 - n * 100, 0, 90, 80)))
+  source = album_of([page_of([]), page_of(row + [text("All of us", at(0, 83, 290, 10))])])
+  words = html.tokens(source)
+    .filter_map(token => if token is :text(run) { some(run) } else { none })
+    .join("")
+  expect words.contains("Question 1. Does this describe photo 1, photo 2 or photo 3?\nAll of us")
+  expect words.contains("Page 2 has 1 question for you.") and not words.contains("Page 1 has")
+}
+
+test "pictures go inside the album, and hidden or unknown ones are pointed out" {
+  frame = at(0, 0, 9, 9)
+  source = album_of([
+    page_of([photo("a", frame, picture: [0xff, 0xd8, 0xff]), photo("b", frame, picture: "<svg>")]),
+  ])
+  expect source.contains("data:image/jpeg;base64,/9j/") and source.count("<img") == 1
+  expect source.contains("Photo 1: a, which was completely hidden")
+    and source.contains("Photo 2: b<")
+  expect source.count("This picture can't be shown.") == 1
+}
