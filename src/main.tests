@@ -1,33 +1,84 @@
 // These tests run the real main on a simulated machine, with the real C code.
-import server/scenarios { CommandResult, run_command, write_file }
+import server/scenarios {
+  CommandResult, check_all_or_nothing, check_concurrent, read_file, read_file_bytes, run_command,
+  write_file,
+}
 import ./old_program { OldProgram }
-import ./test_pages { varied_page }
+import ./test_pages { at, page_of, text, varied_page }
 
 fn with_pages(scene: fn()) {
-  file = OldProgram.save(varied_page())
-  scenarios.run(main, autostart: false, files: [("list.txt", "eggs")], () => {
-    write_file("summer.scb", file)
-    write_file("torn.scb", file[..40])
-    scene()
+  summer = OldProgram.save(varied_page())
+  winter = OldProgram.save(page_of([text("Snow", at(0, 0, 50, 10))]))
+  scenarios.run(
+    main,
+    autostart: false,
+    files: [("list.txt", "eggs"), ("album.html", "old album")],
+    () => {
+      write_file("summer.scb", summer)
+      write_file("winter.scb", winter)
+      write_file("torn.scb", summer[..40])
+      scene()
+    },
+  )
+}
+
+test "the album is printed or saved, with its pages in the order given" with scenarios {
+  with_pages(() => {
+    stderr = "The old loader agrees about 7 objects on 2 pages. The album has 0 questions.\n"
+    expect run_command("winter.scb summer.scb --out album.html") == CommandResult { stderr }
+    stdout = read_file("album.html") else panic("no album was saved")
+    expect run_command("winter.scb summer.scb") == CommandResult { stdout, stderr }
+    expect stdout.cut_text("Page 2") is (first, some(second))
+      and first.contains("Snow")
+      and second.contains("Zoë, 1998")
   })
 }
 
-test "a sound page passes" with scenarios {
-  with_pages(() => { expect run_command("summer.scb") == CommandResult {} })
+test "a page that's named twice appears once" with scenarios {
+  with_pages(() => {
+    expect run_command("winter.scb ./winter.scb") == run_command("winter.scb")
+  })
 }
 
-test "every page that can't be used is named" with scenarios {
+test "every page that can't be used is named, and no album is written" with scenarios {
   with_pages(() => {
-    expect run_command("torn.scb summer.scb gone.scb list.txt") == CommandResult {
+    expect run_command("torn.scb summer.scb gone.scb list.txt -o album.html") == CommandResult {
       exit_code: 1,
       stderr: """
         caption-rescue: torn.scb: the file ends too soon
         caption-rescue: gone.scb: no such file or folder
         caption-rescue: list.txt: it isn't a scrapbook page
+        caption-rescue: no album was written, since it would be missing text
 
         """,
     }
+
+    expect read_file("album.html") == "old album"
   })
+}
+
+test "a page is never overwritten, whether or not it's an input" with scenarios {
+  out = each("summer.scb", "winter.scb", "torn.scb")
+  with_pages(() => {
+    before = read_file_bytes(out)
+    expect run_command("summer.scb --out {out}")
+      == CommandResult { exit_code: 2, stderr: "caption-rescue: --out names a scrapbook page\n" }
+    expect read_file_bytes(out) == before
+  })
+}
+
+test "an album that can't be saved is reported" with scenarios {
+  with_pages(() => {
+    expect run_command("summer.scb -o nowhere/album.html").exit_code == 3
+  })
+}
+
+test "whatever fails, the album is the old one or the new one" with scenarios {
+  with_pages(() => check_all_or_nothing("summer.scb -o album.html"))
+}
+
+test "two runs at once leave one whole album" with scenarios {
+  with_pages(() => check_concurrent("summer.scb -o album.html", "winter.scb -o album.html"))
 }
 
 test "at least one page has to be named" with scenarios {
