@@ -1,6 +1,7 @@
 #!/bin/sh
 # Tests the output and exit codes of the built program, $PROGRAM. It runs in an empty folder.
 set -eu
+project=$(dirname "$0")/..
 
 # Runs a command, saves what it prints in the files out and err, and checks its exit code.
 expect_exit() {
@@ -18,8 +19,42 @@ expect_text() {
   grep -qF -- "$2" "$1" || { echo "expected '$2' in $1, but got: $(cat "$1")"; exit 1; }
 }
 
-printf 'SCRP\001\000\054\001\310\000\000\000' > blank.scb
-expect_exit 0 "$PROGRAM" blank.scb
+cc -I"$project/legacy" "$project/sample/make_sample.c" "$project/legacy/scrapbook.c" -o make_sample
+./make_sample
+
+expect_exit 0 "$PROGRAM" seaside.scb garden.scb --out album.html
+expect_text err 'The old loader agrees about 12 objects on 2 pages. The album has 1 question.'
+test "$(grep -c '<img src=.data:image/bmp;base64,Qk' album.html)" = 5
+
+sed '1,/<\/style>/d; s/<[^>]*>//g; /^$/d' album.html > words
+diff - words <<'END'
+Scrapbook album
+Page 1 has 1 question for you.
+Page 1 seaside.scb
+Photo 1: sandcastle.bmp
+Tom &amp; Zoë&#39;s castle
+Photo 2: sunset.bmp
+Question 1. Does this describe photo 1 or photo 2?
+The best day
+of the whole summer
+Also written on this page
+Whitby, August 1998
+Stickers: starfish
+Page 2 garden.scb
+Photo 1: blurry.bmp, which was completely hidden on the page
+Photo 2: lawn.bmp
+Grandad&#39;s new lawn
+Photo 3: snow.bmp
+The same spot at Christmas
+END
+
+"$PROGRAM" seaside.scb garden.scb 2> err | cmp - album.html
+
+cp garden.scb original
+ln -s garden.scb link.html
+expect_exit 2 "$PROGRAM" --out ./*.scb
+expect_exit 2 "$PROGRAM" seaside.scb --out link.html
+cmp garden.scb original
 
 expect_exit 1 "$PROGRAM" missing.scb
 expect_text err 'no such file or folder'
