@@ -22,6 +22,14 @@ pub spec fn is_hidden(objects: [Object], photo: Int) -> Bool {
   every x: Int, y: Int { not shows_at(objects, photo, x, y) }
 }
 
+// This ties is_hidden to the plainest case: a photo that's wholly behind one other.
+pub proof fn a_covered_photo_is_hidden(objects: [Object], front: Int, back: Int) {
+  require is_photo(objects, front), is_photo(objects, back)
+  require (objects[front].layer, front) > (objects[back].layer, back)
+  require objects[front].frame.patch().contains(objects[back].frame.patch())
+  claim is_hidden(objects, back)
+}
+
 pub data VisiblePhoto {
   index: Int,
   parts: List<Patch>,
