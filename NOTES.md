@@ -15,3 +15,15 @@
 4. If a caption could describe either of two pictures, I'm asked, and nothing is guessed.
 5. No page gets into the album unless the old loader agrees about where every object is.
 6. My scrapbook pages are never overwritten.
+
+## Other rules
+- If any page is missing, damaged or read differently by the two loaders, each such page is named and
+  no album is written.
+- Pages appear in the order that they're named. A file that's named twice appears once.
+- Photos and captions are listed by their top edge, and then from left to right.
+- Two pieces of text with the same wording both appear.
+- A hidden photo is still in the album, with a remark that it was hidden.
+- If a caption's group has several photos and all of them are hidden, its question offers them all.
+- A picture that isn't a JPEG, PNG, GIF or BMP is replaced by a note, and keeps its captions.
+- Stickers are listed by name, and never take a caption.
+- `--out` replaces an existing file, unless that begins as a scrapbook page does.
