@@ -60,6 +60,14 @@ pub fn arrange(objects: [Object]) -> Sheet {
       }
     }
 
+    invariant every entry in sheet.entries {
+      if is_hidden(objects, entry.photo) {
+        every caption in entry.captions {
+          is_grouped_with_only(objects, caption.index, entry.photo)
+        }
+      }
+    }
+
     sheet.place(next, home_of(objects, visible, next.index))
   }
 
@@ -69,6 +77,13 @@ pub fn arrange(objects: [Object]) -> Sheet {
 fn Sheet.place(edit self, caption: Caption, take home: Home) {
   claim every other: Caption {
     appearances(self, other) == appearances(old self, other) + Int(other == caption)
+  }
+
+  // No photo loses a caption.
+  claim @entries.size == (old @entries).size
+  claim every at, entry in old @entries {
+    @entries[at].photo == entry.photo
+      and every kept in entry.captions { @entries[at].captions.has(kept) }
   }
 
   match home {
