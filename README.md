@@ -40,7 +40,7 @@ The first three are about the *sheet* that each loaded page is sorted into, befo
 ## What's only tested
 - Writing the sheets as HTML. The tests read it back, and find each text once, unchanged and in place.
 - The costs, the reach, the margin's size and which photos compete, against a slow model.
-- The C module, and that the loaders read the format correctly. Their agreement is also checked on
+- The C module, and that sound pages are accepted and read correctly. The loaders are also compared on
   every run.
 - Recognizing a page at `--out`, passing every named page through the check and into the album, and
   leaving the old album whole if saving fails.
