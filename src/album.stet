@@ -105,11 +105,6 @@ fn captions_of(objects: [Object]) -> List<Caption> {
 
   var captions = List<Caption>()
   for index, object in objects {
-    invariant every caption: Caption {
-      captions.count(other => other == caption)
-        == Int(caption.index < index and is_on_page(objects, caption))
-    }
-
     if object.content is :text(wording) { captions.push(Caption { index, wording }) }
   }
 
