@@ -1,5 +1,4 @@
-import glue
-import ./test_pages { at, page_of, photo, text, varied_page }
+import ./test_pages { RefusesAll, at, page_of, photo, text, varied_page }
 
 test "a page that both loaders read alike is accepted" {
   expect load(OldProgram.save(varied_page())) == varied_page()
@@ -22,13 +21,6 @@ test "any difference from the old loader is refused, and named" {
     expect load(OldProgram.save(page)) fails Disagreement(found)
       and found.message == "the loaders disagree about {what}"
   }
-}
-
-type RefusesAll {}
-
-RefusesAll is OldProgram {
-  fn save(self, _page: Page) -> List<u8> { fail glue.LibraryError { message: "no" } }
-  fn load(self, _file: [u8]) -> Page { fail glue.LibraryError { message: "no" } }
 }
 
 test "a page that only the old loader refuses is refused" {

@@ -8,6 +8,8 @@ import system
 import ./album
 import ./cross_check { Disagreement }
 import ./loader { Damage }
+import ./old_program { OldProgram }
+import ./page { Page }
 import ./render { Chapter }
 
 type PageFiles = List<cli.File> where it.size > 0
@@ -19,6 +21,22 @@ data Options {
 }
 
 Options is cli.Cli { pages as "PAGE", out as "-o --out FILE" }
+
+// No page gets into the album unless the old loader read exactly the same from the same file.
+claim before render.write_album(chapters, _) {
+  every chapter in chapters { old_loader_agrees(chapter.page) }
+}
+
+spec fn old_loader_agrees(page: Page) -> Bool {
+  any io.read(_, _) returned contents {
+    any OldProgram.load(given) returned old_page {
+      given == contents
+        and old_page == page
+        and loader.load(contents) returns new_page
+        and new_page == page
+    }
+  }
+}
 
 fn complain(message: Str) { Log.line("caption-rescue: {system.unquoted_line(message)}") }
 

@@ -4,7 +4,7 @@ import server/scenarios {
   write_file,
 }
 import ./old_program { OldProgram }
-import ./test_pages { at, page_of, text, varied_page }
+import ./test_pages { RefusesAll, at, page_of, text, varied_page }
 
 fn with_pages(scene: fn()) {
   summer = OldProgram.save(varied_page())
@@ -55,6 +55,39 @@ test "every page that can't be used is named, and no album is written" with scen
 
     expect read_file("album.html") == "old album"
   })
+}
+
+test "a page that the old loader reads differently stops the album" with scenarios {
+  out = each("", "-o album.html")
+  with_pages(() => {
+    OldProgram.load.answer_next(page_of([text("Snow", at(1, 0, 50, 10))]))
+    expect run_command("winter.scb summer.scb {out}") == CommandResult {
+      exit_code: 1,
+      stderr: """
+        caption-rescue: winter.scb: the loaders disagree about where object 1 is: new 50x10 at (0, 0) in layer 0, old 50x10 at (1, 0) in layer 0
+        caption-rescue: no album was written, since it would be missing text
+
+        """,
+    }
+
+    expect read_file("album.html") == "old album"
+  })
+}
+
+test "a page that only the old loader refuses stops the album" with scenarios {
+  summer = OldProgram.save(varied_page())
+  with OldProgram = RefusesAll {} {
+    scenarios.run(main, autostart: false, files: [("summer.scb", summer)], () => {
+      expect run_command("summer.scb") == CommandResult {
+        exit_code: 1,
+        stderr: """
+          caption-rescue: summer.scb: only the old loader refuses it: no
+          caption-rescue: no album was written, since it would be missing text
+
+          """,
+      }
+    })
+  }
 }
 
 test "a page is never overwritten, whether or not it's an input" with scenarios {

@@ -1,4 +1,6 @@
 // Pages for the other tests, both written by hand and generated.
+import glue
+import ./old_program { OldProgram }
 import ./page { Content, Object, Page, Photo }
 import ./rect { Coordinate, Length, Rect }
 
@@ -72,4 +74,12 @@ pub fn sketched_page(sketches: [Sketch]) -> Page {
   }
 
   page_of(objects)
+}
+
+// An old program that can't load any page.
+pub data RefusesAll {}
+
+pub RefusesAll is OldProgram {
+  fn save(self, _page: Page) -> List<u8> { fail glue.LibraryError { message: "no" } }
+  fn load(self, _file: [u8]) -> Page { fail glue.LibraryError { message: "no" } }
 }
