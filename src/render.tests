@@ -101,3 +101,41 @@ test "pictures go inside the album, and hidden or unknown ones are pointed out" 
     and source.contains("Photo 2: b<")
   expect source.count("This picture can't be shown.") == 1
 }
+
+// The address of each picture in the album.
+fn pictures(source: Str) -> List<Text> {
+  html.tokens(source).filter_map(token => if token is :start(tag) and tag.name == "img" {
+    tag.get("src")
+  } else {
+    none
+  })
+}
+
+test "each kind of picture is shown whole, under its own media type" {
+  (start, address) = each(
+    ("ffd8ffe000104a464946", "data:image/jpeg;base64,/9j/4AAQSkZJRg=="),
+    ("ffd8ffe1001845786966", "data:image/jpeg;base64,/9j/4QAYRXhpZg=="),
+    ("89504e470d0a1a0a0000", "data:image/png;base64,iVBORw0KGgoAAA=="),
+    ("47494638376101000100", "data:image/gif;base64,R0lGODdhAQABAA=="),
+    ("47494638396101000100", "data:image/gif;base64,R0lGODlhAQABAA=="),
+    ("424d3a00000000000000", "data:image/bmp;base64,Qk06AAAAAAAAAA=="),
+  )
+  bytes = codec.from_hex(start) else panic("it's written in hex")
+  source = album_of([page_of([photo("snap", at(0, 0, 9, 9), picture: bytes)])])
+  expect pictures(source) == [address] and not source.contains("can't be shown")
+}
+
+test "a picture whose signature is wrong or cut short gets a note, and keeps its caption" {
+  signature =
+    codec.from_hex(each("ffd8ff", "89504e47", "47494638", "424d")) else panic("it's written in hex")
+  position = each(0..signature.size)
+  var wrong = copy signature
+  wrong[position] ^= 1
+  for bytes in [wrong[..], signature[..position]] {
+    source = album_of([
+      page_of([photo("snap", at(0, 0, 9, 9), picture: bytes), text("Hi", at(0, 9, 9, 9))]),
+    ])
+    expect pictures(source) == [] and source.count("This picture can't be shown.") == 1
+    expect wordings(source) == [("Hi", ["#page-1-photo-1"])]
+  }
+}
