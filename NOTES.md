@@ -6,6 +6,8 @@
   shares a group with one photo and with a subgroup that holds another is grouped with two.
 - **Can anything but one photo hide a photo?** Here several photos can hide one between them.
   Stickers and text hide nothing, since their rectangles may be mostly clear.
+- **Does what lies beyond the page's edge count?** Here that part of a photo can't be seen, so a photo
+  that's wholly off the page counts as hidden. Text out there is still in the album.
 - **What if a caption fits three or more photos equally well?** Here its question offers them all.
 
 ## Rules that must always hold

@@ -17,6 +17,7 @@ Without `--out`, it prints the album. It exits with 1 if a page can't be used, w
 command line, and with 3 if the album can't be written.
 
 ## How a caption finds its photo
+Whatever part of a photo hangs over the page's edge is left out of all that's measured here.
 1. **Grouping.** A caption that's grouped with one photo goes to it. If it's grouped with several, only
    those compete, at any distance.
 2. **Reach.** Other text that's more than 40 mm from every photo that can be seen is listed by itself.

@@ -1,7 +1,7 @@
 // Sorts a page's photos and text into a sheet of the album. Objects are named by their index on the
 // page, and each list runs from the top of the page to the bottom.
 import ./grouping { is_grouped_with_only }
-import ./page { Object, groups_nest, photos_between }
+import ./page { Object, Page, groups_nest, photos_between }
 import ./pairing { Home, home_of }
 import ./visibility { VisiblePhoto, is_hidden, visible_photos }
 
@@ -22,31 +22,34 @@ spec fn appearances(sheet: Sheet, caption: Caption) -> Int {
     + sheet.other_text.count(other => other == caption)
 }
 
-pub fn arrange(objects: [Object]) -> Sheet {
-  proved require groups_nest(objects)
+pub fn arrange(page: Page) -> Sheet {
+  proved require groups_nest(page.objects)
 
   // Every piece of text appears exactly once, with its wording unchanged, and none is made up.
   claim every caption: Caption {
-    appearances(result, caption) == Int(is_on_page(objects, caption))
+    appearances(result, caption) == Int(is_on_page(page.objects, caption))
   }
 
   // A caption grouped with a single photo stays with that photo.
   claim every caption: Caption, photo: Int {
-    if is_on_page(objects, caption) and is_grouped_with_only(objects, caption.index, photo) {
+    if is_on_page(page.objects, caption)
+        and is_grouped_with_only(page.objects, caption.index, photo) {
       result.entries.any(entry => entry.photo == photo and entry.captions.has(caption))
     }
   }
 
   // A completely hidden photo has no caption but those that are grouped with it alone.
   claim every entry in result.entries {
-    if is_hidden(objects, entry.photo) {
-      every caption in entry.captions { is_grouped_with_only(objects, caption.index, entry.photo) }
+    if is_hidden(page, entry.photo) {
+      every caption in entry.captions {
+        is_grouped_with_only(page.objects, caption.index, entry.photo)
+      }
     }
   }
 
-  visible = visible_photos(objects)
-  captions = captions_of(objects)
-  var sheet = Sheet { entries: blank_entries(objects, visible), questions: [], other_text: [] }
+  visible = visible_photos(page)
+  captions = captions_of(page.objects)
+  var sheet = Sheet { entries: blank_entries(page.objects, visible), questions: [], other_text: [] }
   for at, next in captions {
     invariant every caption: Caption {
       appearances(sheet, caption) == captions[..at].count(other => other == caption)
@@ -54,21 +57,21 @@ pub fn arrange(objects: [Object]) -> Sheet {
 
     invariant every caption in captions[..at] {
       every photo: Int {
-        if is_grouped_with_only(objects, caption.index, photo) {
+        if is_grouped_with_only(page.objects, caption.index, photo) {
           sheet.entries.any(entry => entry.photo == photo and entry.captions.has(caption))
         }
       }
     }
 
     invariant every entry in sheet.entries {
-      if is_hidden(objects, entry.photo) {
+      if is_hidden(page, entry.photo) {
         every caption in entry.captions {
-          is_grouped_with_only(objects, caption.index, entry.photo)
+          is_grouped_with_only(page.objects, caption.index, entry.photo)
         }
       }
     }
 
-    sheet.place(next, home_of(objects, visible, next.index))
+    sheet.place(next, home_of(page, visible, next.index))
   }
 
   sheet

@@ -1,11 +1,13 @@
-import ./test_pages { Sketch, at, grid_mm, group, photo, sketched_page, text }
+import ./test_pages {
+  Sketch, at, grid_mm, group, is_on_sketched_page, page_of, photo, sketched_page, text,
+}
 
 test "an empty page makes an empty sheet" {
-  expect arrange([]) == Sheet { entries: [], questions: [], other_text: [] }
+  expect arrange(page_of([])) == Sheet { entries: [], questions: [], other_text: [] }
 }
 
 test "photos and captions are in reading order, and repeated wording is kept" {
-  sheet = arrange([
+  sheet = arrange(page_of([
     photo("right", at(120, 0, 100, 80)),
     photo("left", at(0, 0, 100, 80)),
     text("1998", at(10, 95, 80, 10)),
@@ -15,7 +17,7 @@ test "photos and captions are in reading order, and repeated wording is kept" {
     group(2),
     photo("hidden", at(130, 10, 50, 50), layer: -1),
     text("secret", at(10, 10, 50, 10)),
-  ])
+  ]))
   years: List<Caption> = [
     Caption { index: 3, wording: "1998" },
     Caption { index: 2, wording: "1998" },
@@ -30,6 +32,20 @@ test "photos and captions are in reading order, and repeated wording is kept" {
   expect sheet.other_text == [Caption { index: 5, wording: "far" }]
 }
 
+test "a photo that only sticks out beyond the page's edge is hidden, and wins nothing" {
+  objects: List<Object> = [
+    photo("behind", at(-5, 100, 100, 80)),
+    photo("whole page", at(0, 0, 305, 305)),
+    photo("inset", at(150, 20, 100, 80)),
+    text("words", at(3, 130, 60, 10)),
+  ]
+  expect arrange(Page { width: 305, height: 305, objects }).entries == [
+    Entry { photo: 1, is_hidden: false, captions: [Caption { index: 3, wording: "words" }] },
+    Entry { photo: 2, is_hidden: false, captions: [] },
+    Entry { photo: 0, is_hidden: true, captions: [] },
+  ]
+}
+
 // The rest is a slow model of the rules in README.md. It paints the sketches onto a grid, and
 // measures by counting cells.
 type Point = (Int, Int)
@@ -41,12 +57,16 @@ fn cells_of(sketch: Sketch) -> List<Point> {
   )
 }
 
+fn cells_on_page(sketch: Sketch) -> List<Point> {
+  cells_of(sketch).filter(cell => is_on_sketched_page(cell.0, cell.1))
+}
+
 fn seen_cells(sketches: [Sketch]) -> Map<Int, List<Point>> {
   var canvas = Map<Point, Int>()
   for layer in 0..=5 {
     for index, sketch in sketches {
       if sketch.kind is not :photo or sketch.layer != layer { continue }
-      for cell in cells_of(sketch) { canvas[cell] = index }
+      for cell in cells_on_page(sketch) { canvas[cell] = index }
     }
   }
 
@@ -103,9 +123,9 @@ fn model_photos(sketches: [Sketch], seen: Map<Int, List<Point>>, caption: Int) -
   if grouped.is_empty() and seen.all((_, cells) => model_gap(written, cells) > 40) { return [] }
 
   costs = Map.of(rivals, index => {
-    frame = cells_of(sketches[index])
+    frame = cells_on_page(sketches[index])
     is_backdrop = seen.any(
-      (other, _) => other != index and cells_of(sketches[other]).all(cell => frame.has(cell))
+      (other, _) => other != index and cells_on_page(sketches[other]).all(cell => frame.has(cell))
     )
     (index, model_cost(written, seen.get(index) else panic("a rival is seen"), is_backdrop))
   })
@@ -118,7 +138,7 @@ fn model_photos(sketches: [Sketch], seen: Map<Int, List<Point>>, caption: Int) -
 }
 
 test "every caption lands where the model puts it" (sketches: List<Sketch>) {
-  sheet = arrange(sketched_page(sketches).objects)
+  sheet = arrange(sketched_page(sketches))
   var found = sheet.questions.map(question => (question.caption.index, question.photos))
   for caption in sheet.other_text { found.push((caption.index, [])) }
   for entry in sheet.entries {

@@ -1,13 +1,13 @@
 import ./page { Object }
 import ./rect { Rect }
-import ./test_pages { at, photo }
+import ./test_pages { at, page_of, photo }
 import ./visibility { visible_photos }
 
 const snap = photo("snap", at(0, 0, 100, 100))
 
 // Returns the gap and the cost for the first photo that can be seen.
 fn measure(caption: Rect, objects: [Object] = [snap]) -> (Int, Int) {
-  fit = Fit.of(caption.patch(), visible_photos(objects)[0])
+  fit = Fit.of(caption.patch(), visible_photos(page_of(objects))[0])
   (fit.gap, fit.cost)
 }
 
@@ -41,7 +41,9 @@ test "lying on a backdrop is worth no more than being near it" {
 }
 
 test "the largest and farthest rectangles can be measured" {
-  far = photo("far", at(-(1 << 31), -(1 << 31), 65_535, 65_535))
+  frame = at(-(1 << 31), -(1 << 31), 65_535, 65_535).patch()
+  far = VisiblePhoto { index: 0, frame, parts: [frame], outline: frame, is_backdrop: false }
   gap = 2 * ((1 << 32) - 65_536)
-  expect measure(at((1 << 31) - 1, (1 << 31) - 1, 65_535, 65_535), [far]) == (gap, gap + 40)
+  expect Fit.of(at((1 << 31) - 1, (1 << 31) - 1, 65_535, 65_535).patch(), far)
+    == Fit { photo: 0, gap, cost: gap + 40 }
 }

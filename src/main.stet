@@ -69,7 +69,7 @@ fn read_chapter(file: cli.File) -> Chapter? {
     return none
   }
 
-  sheet = album.arrange(page.objects)
+  sheet = album.arrange(page)
   Chapter { file_name: "{file}", page, sheet }
 }
 

@@ -1,5 +1,5 @@
 // A scrapbook page, as both loaders return it.
-import ./rect { Coordinate, Length, Rect }
+import ./rect { Coordinate, Length, Patch, Rect }
 
 pub data Photo { name: Text, picture: List<u8> }
 
@@ -13,6 +13,12 @@ pub type Content =
 pub data Object { frame: Rect, layer: Coordinate, content: Content }
 
 pub data Page { width: Length, height: Length, objects: List<Object> }
+
+// Returns the object's frame without what hangs over the page's edges, or none if all of it does.
+pub fn Page.trimmed_frame(self, index: Int) -> Patch? {
+  paper = Rect { x: 0, y: 0, width: @width, height: @height }
+  @objects[index].frame.patch().shared_with(paper.patch())
+}
 
 // How many of the following objects this one holds. That's none unless it's a group.
 pub fn Object.members(self) -> Int {

@@ -1,7 +1,7 @@
 // Decides where each caption belongs. Objects are named by their index on the page.
 import ./fit { Fit }
 import ./grouping { is_grouped_with_only, photos_grouped_with, share_a_group }
-import ./page { Object, groups_nest }
+import ./page { Page, groups_nest }
 import ./visibility { VisiblePhoto, is_hidden }
 
 // An ungrouped text that's more than this many millimeters from every photo isn't a caption.
@@ -16,26 +16,26 @@ pub type Home =
   | one_of(photos: List<Int>)  // The album has to ask.
   | no_photo
 
-pub fn home_of(objects: [Object], visible: [VisiblePhoto], caption: Int) -> Home {
-  proved require groups_nest(objects), 0 <= caption < objects.size
-  proved require every photo in visible { not is_hidden(objects, photo.index) }
+pub fn home_of(page: Page, visible: [VisiblePhoto], caption: Int) -> Home {
+  proved require groups_nest(page.objects), 0 <= caption < page.objects.size
+  proved require every photo in visible { not is_hidden(page, photo.index) }
 
   claim every photo: Int {
     (result is :grouped_with(chosen) and chosen == photo)
-      == is_grouped_with_only(objects, caption, photo)
+      == is_grouped_with_only(page.objects, caption, photo)
   }
 
-  claim if result is :near(photo) { not is_hidden(objects, photo) }
+  claim if result is :near(photo) { not is_hidden(page, photo) }
   claim if result is :one_of(photos) {
     every photo in photos {
-      not is_hidden(objects, photo) or share_a_group(objects, caption, photo)
+      not is_hidden(page, photo) or share_a_group(page.objects, caption, photo)
     }
   }
 
-  grouped = photos_grouped_with(objects, caption)
+  grouped = photos_grouped_with(page.objects, caption)
   if grouped is [only] { return :grouped_with(only) }
 
-  patch = objects[caption].frame.patch()
+  patch = page.objects[caption].frame.patch()
   fits = visible.map(photo => Fit.of(patch, photo))
   if grouped.is_empty() {
     return if fits.any(fit => fit.gap <= reach) { choose(fits) } else { :no_photo }

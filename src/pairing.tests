@@ -1,3 +1,4 @@
+import ./page { Object }
 import ./rect { Rect }
 import ./test_pages { at, group, photo, text }
 import ./visibility { visible_photos }
@@ -9,8 +10,8 @@ const under_right = at(130, 83, 80, 10)
 
 // Adds a caption after the other objects, and finds its home.
 fn home(others: [Object], caption: Rect) -> Home {
-  objects = others + [text("caption", caption)]
-  home_of(objects, visible_photos(objects), others.size)
+  page = Page { width: 2000, height: 300, objects: others + [text("caption", caption)] }
+  home_of(page, visible_photos(page), others.size)
 }
 
 test "a caption goes to the photo that it's under" {
@@ -32,6 +33,17 @@ test "a caption under an inset goes to the inset, and one far from it to the bac
   expect home(objects, under_left) == :near(1)
   expect home(objects, at(10, 90, 80, 10)) == :one_of([0, 1])
   expect home(objects, at(10, 150, 80, 10)) == :near(0)
+}
+
+test "an inset that hangs over the page's edge still lies on its backdrop" {
+  objects = [photo("backdrop", at(0, 0, 300, 200)), photo("inset", at(-5, 0, 100, 80))]
+  expect home(objects, under_left) == :near(1)
+}
+
+test "a photo that's wholly off the page only gets a caption by being grouped with it" {
+  outside = photo("outside", at(-100, 0, 100, 80))
+  expect home([outside], under_left) == :no_photo
+  expect home([group(2), outside], under_left) == :grouped_with(1)
 }
 
 test "it asks until one photo is more than 5 mm nearer" {

@@ -38,6 +38,12 @@ pub fn Span.overlap(self, other: Span) -> Int {
   max(0, min(@end, other.end) - max(@start, other.start))
 }
 
+fn Span.shared_with(self, other: Span) -> Span {
+  require @overlap(other) > 0
+
+  Span { start: max(@start, other.start), end: min(@end, other.end) }
+}
+
 pub spec fn Patch.has(self, x: Int, y: Int) -> Bool {
   @across.start <= x < @across.end and @down.start <= y < @down.end
 }
@@ -59,6 +65,12 @@ pub fn Patch.contains(self, other: Patch) -> Bool { @stretched_over(other) == se
 
 pub fn Patch.overlaps(self, other: Patch) -> Bool {
   @across.overlap(other.across) > 0 and @down.overlap(other.down) > 0
+}
+
+// Returns the part that's in both patches, if there is one.
+pub fn Patch.shared_with(self, other: Patch) -> Patch? {
+  if not @overlaps(other) { return none }
+  Patch { across: @across.shared_with(other.across), down: @down.shared_with(other.down) }
 }
 
 // Returns what's left of this patch around the hole, as patches that don't overlap each other.

@@ -2,8 +2,7 @@ import html
 import ./test_pages { Sketch, at, page_of, photo, sketched_page, sticker, text }
 
 fn album_of(pages: [Page]) -> Text {
-  chapters =
-    pages.map(page => Chapter { file_name: "page.scb", page, sheet: album.arrange(page.objects) })
+  chapters = pages.map(page => Chapter { file_name: "page.scb", page, sheet: album.arrange(page) })
   var bytes = List<u8>()
   write_album(chapters, piece => bytes.extend(piece))
   bytes.into_text() else panic("an album is UTF-8")
@@ -35,7 +34,7 @@ fn wordings(source: Str) -> List<(Text, List<Text>)> {
 
 test "each text is written once, where its sheet puts it" (sketches: List<Sketch>) {
   page = sketched_page(sketches)
-  sheet = album.arrange(page.objects)
+  sheet = album.arrange(page)
   var expected = List<(Text, List<Text>)>(), links = Map<Int, Text>()
   for position, entry in sheet.entries {
     link = "#page-2-photo-{position + 1}"

@@ -43,6 +43,12 @@ pub fn varied_page() -> Page {
 // Generated objects lie on a small, coarse grid, so that they often touch, tie and hide each other.
 pub const grid_mm = 7
 
+// Their page is this many cells across and down, so that they often hang over each of its edges.
+const columns = 15
+const rows = 14
+
+pub fn is_on_sketched_page(x: Int, y: Int) -> Bool { 0 <= x < columns and 0 <= y < rows }
+
 pub type Cell = Int where -2 <= it <= 12
 pub type Cells = Int where 1 <= it <= 8
 pub type Few = Int where 0 <= it <= 5
@@ -73,7 +79,7 @@ pub fn sketched_page(sketches: [Sketch]) -> Page {
     objects.push(Object { frame, layer: sketch.layer, content })
   }
 
-  page_of(objects)
+  Page { width: columns * grid_mm, height: rows * grid_mm, objects }
 }
 
 // An old program that can't load any page.

@@ -1,6 +1,6 @@
-// Which parts of a photo can be seen. Only other photos hide it, since the rectangle of a sticker
-// or a text may be mostly clear.
-import ./page { Object, is_photo }
+// Which parts of a photo can be seen. Nothing beyond the page's edges can. Only other photos cover
+// it, since the rectangle of a sticker or a text may be mostly clear.
+import ./page { Object, Page, is_photo }
 import ./rect { Patch }
 
 spec fn hides_at(objects: [Object], front: Int, back: Int, x: Int, y: Int) -> Bool {
@@ -11,83 +11,94 @@ spec fn hides_at(objects: [Object], front: Int, back: Int, x: Int, y: Int) -> Bo
       or (objects[front].layer == objects[back].layer and front > back))
 }
 
+spec fn is_on_paper(page: Page, x: Int, y: Int) -> Bool {
+  0 <= x < page.width and 0 <= y < page.height
+}
+
 // Whether someone who looks at this point of the page sees this photo.
-spec fn shows_at(objects: [Object], photo: Int, x: Int, y: Int) -> Bool {
-  is_photo(objects, photo)
-    and objects[photo].frame.has(x, y)
-    and every other in 0..objects.size { not hides_at(objects, other, photo, x, y) }
+spec fn shows_at(page: Page, photo: Int, x: Int, y: Int) -> Bool {
+  is_on_paper(page, x, y)
+    and is_photo(page.objects, photo)
+    and page.objects[photo].frame.has(x, y)
+    and every other in 0..page.objects.size { not hides_at(page.objects, other, photo, x, y) }
 }
 
-pub spec fn is_hidden(objects: [Object], photo: Int) -> Bool {
-  every x: Int, y: Int { not shows_at(objects, photo, x, y) }
+pub spec fn is_hidden(page: Page, photo: Int) -> Bool {
+  every x: Int, y: Int { not shows_at(page, photo, x, y) }
 }
 
-// This ties is_hidden to the plainest case: a photo that's wholly behind one other.
-pub proof fn a_covered_photo_is_hidden(objects: [Object], front: Int, back: Int) {
-  require is_photo(objects, front), is_photo(objects, back)
-  require (objects[front].layer, front) > (objects[back].layer, back)
-  require objects[front].frame.patch().contains(objects[back].frame.patch())
-  claim is_hidden(objects, back)
+// This ties is_hidden to the plainest cases: a photo that's wholly behind one other, and one that
+// only sticks out from behind it beyond the page's edges.
+pub proof fn a_covered_photo_is_hidden(page: Page, front: Int, back: Int) {
+  require is_photo(page.objects, front), is_photo(page.objects, back)
+  require (page.objects[front].layer, front) > (page.objects[back].layer, back)
+
+  spec cover = page.objects[front].frame
+  spec covered = page.objects[back].frame
+  claim if cover.patch().contains(covered.patch()) { is_hidden(page, back) }
+  claim is_hidden(page, back) or any x in 0..page.width {
+    any y in 0..page.height { covered.has(x, y) and not cover.has(x, y) }
+  }
 }
 
 pub data VisiblePhoto {
   index: Int,
+  frame: Patch,  // as far as it's on the page
   parts: List<Patch>,
   outline: Patch,     // the smallest rectangle around the parts
   is_backdrop: Bool,  // whether another photo that can be seen lies wholly on this one
 }
 
-pub fn visible_photos(objects: [Object]) -> List<VisiblePhoto> {
-  claim every photo in result { not is_hidden(objects, photo.index) }
+pub fn visible_photos(page: Page) -> List<VisiblePhoto> {
+  claim every photo in result { not is_hidden(page, photo.index) }
   claim every index: Int {
-    is_hidden(objects, index) or result.any(photo => photo.index == index)
+    is_hidden(page, index) or result.any(photo => photo.index == index)
   }
 
   var photos = List<VisiblePhoto>()
-  for index, object in objects {
+  for index, object in page.objects {
     invariant every done in 0..index {
-      is_hidden(objects, done) or photos.any(photo => photo.index == done)
+      is_hidden(page, done) or photos.any(photo => photo.index == done)
     }
 
-    if object.content is :photo(_) and look_at(objects, index) is some(photo) { photos.push(photo) }
+    if object.content is :photo(_) and look_at(page, index) is some(photo) { photos.push(photo) }
   }
 
-  frames = photos.map(photo => objects[photo.index].frame.patch())
-  photos.map(photo => {
-    frame = objects[photo.index].frame.patch()
-    VisiblePhoto {
-      ..photo,
-      is_backdrop: frames.any(other => other != frame and frame.contains(other)),
-    }
+  frames = photos.map(photo => photo.frame)
+  photos.map(photo => VisiblePhoto {
+    ..photo,
+    is_backdrop: frames.any(other => other != photo.frame and photo.frame.contains(other)),
   })
 }
 
-fn look_at(objects: [Object], index: Int) -> VisiblePhoto? {
-  proved require is_photo(objects, index)
-  claim (result is none) == is_hidden(objects, index)
+fn look_at(page: Page, index: Int) -> VisiblePhoto? {
+  proved require is_photo(page.objects, index)
+  claim (result is none) == is_hidden(page, index)
   claim if result is some(photo) { photo.index == index }
 
-  parts = visible_parts(objects, index)
+  frame = try page.trimmed_frame(index)
+  parts = visible_parts(page, index)
   var outline = try parts.first()
-  prove shows_at(objects, index, outline.across.start, outline.down.start)
+  prove shows_at(page, index, outline.across.start, outline.down.start)
   for part in parts { outline = outline.stretched_over(part) }
-  VisiblePhoto { index, parts, outline, is_backdrop: false }
+  VisiblePhoto { index, frame, parts, outline, is_backdrop: false }
 }
 
 // Returns patches that don't overlap each other. There are none if the photo is completely hidden.
-fn visible_parts(objects: [Object], photo: Int) -> List<Patch> {
-  proved require is_photo(objects, photo)
+fn visible_parts(page: Page, photo: Int) -> List<Patch> {
+  proved require is_photo(page.objects, photo)
   claim every x: Int, y: Int {
-    result.any(part => part.has(x, y)) == shows_at(objects, photo, x, y)
+    result.any(part => part.has(x, y)) == shows_at(page, photo, x, y)
   }
 
-  layer = objects[photo].layer
-  whole = objects[photo].frame.patch()
+  layer = page.objects[photo].layer
+  whole = page.trimmed_frame(photo) else return []
   var parts: List<Patch> = [whole]
-  for index, other in objects {
+  for index, other in page.objects {
     invariant every x: Int, y: Int {
       parts.any(part => part.has(x, y))
-        == (whole.has(x, y) and every done in 0..index { not hides_at(objects, done, photo, x, y) })
+        == (whole.has(x, y)
+          and every done in 0..index { not hides_at(page.objects, done, photo, x, y) })
     }
 
     if other.content is not :photo(_) or (other.layer, index) <= (layer, photo) { continue }

@@ -1,8 +1,13 @@
-import ./test_pages { Sketch, at, grid_mm, photo, sketched_page, sticker, text }
+import ./test_pages {
+  Sketch, at, grid_mm, is_on_sketched_page, page_of, photo, sketched_page, sticker, text,
+}
 
 fn visible_area(objects: [Object], index: Int) -> Int {
-  visible_parts(objects, index)
-    .sum(part => (part.across.end - part.across.start) * (part.down.end - part.down.start))
+  area(visible_parts(page_of(objects), index))
+}
+
+fn area(parts: [Patch]) -> Int {
+  parts.sum(part => (part.across.end - part.across.start) * (part.down.end - part.down.start))
 }
 
 const square = at(0, 0, 10, 10)
@@ -29,8 +34,19 @@ test "stickers and text hide nothing" {
     == 100
 }
 
+test "nothing can be seen beyond any edge of the page" {
+  inside = each(0, 1)
+  frame = each(
+    at(inside - 10, 50, 10, 10),
+    at(50, inside - 10, 10, 10),
+    at(300 - inside, 50, 10, 10),
+    at(50, 200 - inside, 10, 10),
+  )
+  expect visible_area([photo("over the edge", frame)], 0) == 10 * inside
+}
+
 test "it agrees with painting the photos from back to front" (sketches: List<Sketch>) {
-  objects = sketched_page(sketches).objects
+  page = sketched_page(sketches)
   photos =
     List.filled_by(sketches.size, index => index).filter(index => sketches[index].kind is :photo)
 
@@ -43,7 +59,8 @@ test "it agrees with painting the photos from back to front" (sketches: List<Ske
   }
 
   for index in photos {
-    cells = canvas.count((_, painter) => painter == index)
-    expect visible_area(objects, index) == cells * grid_mm * grid_mm
+    cells =
+      canvas.count((cell, painter) => painter == index and is_on_sketched_page(cell.0, cell.1))
+    expect area(visible_parts(page, index)) == cells * grid_mm * grid_mm
   }
 }
