@@ -1,8 +1,8 @@
 // Sorts a page's photos and text into a sheet of the album. Objects are named by their index on the
 // page, and each list runs from the top of the page to the bottom.
-import ./grouping { is_grouped_with_only }
+import ./grouping { groups_allow, is_grouped, is_grouped_with_only, share_a_group }
 import ./page { Object, Page, groups_nest, photos_between }
-import ./pairing { Home, home_of }
+import ./pairing { Home, could_describe, home_of }
 import ./visibility { VisiblePhoto, is_hidden, visible_photos }
 
 pub data Caption { index: Int, wording: Text }
@@ -20,6 +20,38 @@ spec fn appearances(sheet: Sheet, caption: Caption) -> Int {
   sheet.entries.sum(entry => entry.captions.count(other => other == caption))
     + sheet.questions.count(question => question.caption == caption)
     + sheet.other_text.count(other => other == caption)
+}
+
+// A caption is with a photo only if it could describe no other. A question offers all the photos
+// that its caption could describe, and text is by itself only if there are none.
+spec fn guesses_nothing(page: Page, visible: [VisiblePhoto], sheet: Sheet) -> Bool {
+  (every entry in sheet.entries {
+    every caption in entry.captions {
+      every photo: Int {
+        could_describe(page, visible, caption.index, photo) == (photo == entry.photo)
+      }
+    }
+  })
+    and (every question in sheet.questions {
+      question.photos.size >= 2 and every photo: Int {
+        could_describe(page, visible, question.caption.index, photo) == question.photos.has(photo)
+      }
+    })
+    and (every caption in sheet.other_text {
+      every photo: Int { not could_describe(page, visible, caption.index, photo) }
+    })
+}
+
+// However the photos are measured, a caption that's grouped with some is with one of those, or in
+// a question that offers no others.
+spec fn keeps_groups_together(objects: [Object], sheet: Sheet) -> Bool {
+  (every entry in sheet.entries {
+    every caption in entry.captions { groups_allow(objects, caption.index, entry.photo) }
+  })
+    and (every question in sheet.questions {
+      every photo in question.photos { groups_allow(objects, question.caption.index, photo) }
+    })
+    and (every caption in sheet.other_text { not is_grouped(objects, caption.index) })
 }
 
 pub fn arrange(page: Page) -> Sheet {
@@ -47,6 +79,16 @@ pub fn arrange(page: Page) -> Sheet {
     }
   }
 
+  // Nor is it offered in a question, unless it's in the caption's group.
+  claim every question in result.questions {
+    every photo in question.photos {
+      not is_hidden(page, photo) or share_a_group(page.objects, question.caption.index, photo)
+    }
+  }
+
+  claim guesses_nothing(page, visible_photos(page), result)
+  claim keeps_groups_together(page.objects, result)
+
   visible = visible_photos(page)
   captions = captions_of(page.objects)
   var sheet = Sheet { entries: blank_entries(page.objects, visible), questions: [], other_text: [] }
@@ -70,6 +112,15 @@ pub fn arrange(page: Page) -> Sheet {
         }
       }
     }
+
+    invariant every question in sheet.questions {
+      every photo in question.photos {
+        not is_hidden(page, photo) or share_a_group(page.objects, question.caption.index, photo)
+      }
+    }
+
+    invariant guesses_nothing(page, visible, sheet)
+    invariant keeps_groups_together(page.objects, sheet)
 
     sheet.place(next, home_of(page, visible, next.index))
   }

@@ -18,6 +18,17 @@ pub spec fn is_grouped_with_only(objects: [Object], caption: Int, photo: Int) ->
   }
 }
 
+pub spec fn is_grouped(objects: [Object], caption: Int) -> Bool {
+  any photo in 0..objects.size { share_a_group(objects, caption, photo) }
+}
+
+// Whether this photo is in every group that holds the caption and any photo.
+pub spec fn groups_allow(objects: [Object], caption: Int, photo: Int) -> Bool {
+  is_photo(objects, photo) and every group: Int, other: Int {
+    if holds_both(objects, group, caption, other) { holds(objects, group, photo) }
+  }
+}
+
 // Returns the photos of the innermost group around the caption that has any.
 pub fn photos_grouped_with(objects: [Object], caption: Int) -> List<Int> {
   proved require groups_nest(objects), 0 <= caption < objects.size
@@ -28,6 +39,22 @@ pub fn photos_grouped_with(objects: [Object], caption: Int) -> List<Int> {
 
   claim every photo: Int {
     (result == [photo]) == is_grouped_with_only(objects, caption, photo)
+  }
+
+  claim result.is_empty() == not is_grouped(objects, caption)
+  claim every photo: Int {
+    result.has(photo) == (is_grouped(objects, caption) and groups_allow(objects, caption, photo))
+  }
+
+  // They're in order, and no other photo comes between them.
+  claim every later in 0..result.size {
+    every earlier in 0..later { result[earlier] < result[later] }
+  }
+
+  claim every photo: Int {
+    groups_allow(objects, caption, photo)
+      == (is_photo(objects, photo)
+        and (result.is_empty() or result[0] <= photo <= result[result.size - 1]))
   }
 
   group = innermost_group_with_a_photo(objects, caption) else return []

@@ -1,4 +1,3 @@
-import ./page { Object }
 import ./rect { Rect }
 import ./test_pages { at, group, photo, text }
 import ./visibility { visible_photos }

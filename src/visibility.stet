@@ -24,6 +24,8 @@ spec fn shows_at(page: Page, photo: Int, x: Int, y: Int) -> Bool {
 }
 
 pub spec fn is_hidden(page: Page, photo: Int) -> Bool {
+  opaque
+
   every x: Int, y: Int { not shows_at(page, photo, x, y) }
 }
 
