@@ -1,7 +1,7 @@
 // Sorts a page's photos and text into a sheet of the album. Objects are named by their index on the
 // page, and each list runs from the top of the page to the bottom.
 import ./grouping { groups_allow, is_grouped, is_grouped_with_only, share_a_group }
-import ./page { Object, Page, groups_nest, photos_between }
+import ./page { Object, Page, groups_nest, is_photo, photos_between }
 import ./pairing { Home, could_describe, home_of }
 import ./visibility { VisiblePhoto, is_hidden, visible_photos }
 
@@ -54,6 +54,13 @@ spec fn keeps_groups_together(objects: [Object], sheet: Sheet) -> Bool {
     and (every caption in sheet.other_text { not is_grouped(objects, caption.index) })
 }
 
+// Every photo has one entry, which says rightly whether it's hidden, and nothing else has one.
+spec fn lists_each_photo(page: Page, entries: [Entry]) -> Bool {
+  (every photo: Int {
+    entries.count(entry => entry.photo == photo) == Int(is_photo(page.objects, photo))
+  }) and every entry in entries { entry.is_hidden == is_hidden(page, entry.photo) }
+}
+
 pub fn arrange(page: Page) -> Sheet {
   proved require groups_nest(page.objects)
 
@@ -88,6 +95,7 @@ pub fn arrange(page: Page) -> Sheet {
 
   claim guesses_nothing(page, visible_photos(page), result)
   claim keeps_groups_together(page.objects, result)
+  claim lists_each_photo(page, result.entries)
 
   visible = visible_photos(page)
   captions = captions_of(page.objects)
@@ -121,6 +129,7 @@ pub fn arrange(page: Page) -> Sheet {
 
     invariant guesses_nothing(page, visible, sheet)
     invariant keeps_groups_together(page.objects, sheet)
+    invariant lists_each_photo(page, sheet.entries)
 
     sheet.place(next, home_of(page, visible, next.index))
   }

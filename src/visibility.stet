@@ -51,11 +51,20 @@ pub data VisiblePhoto {
   is_backdrop: Bool,  // whether another photo that can be seen lies wholly on this one
 }
 
+spec fn has_what_shows(page: Page, photo: VisiblePhoto) -> Bool {
+  every x: Int, y: Int {
+    photo.parts.any(part => part.has(x, y)) == shows_at(page, photo.index, x, y)
+  }
+}
+
 pub fn visible_photos(page: Page) -> List<VisiblePhoto> {
   claim every photo in result { not is_hidden(page, photo.index) }
   claim every index: Int {
     is_hidden(page, index) or result.any(photo => photo.index == index)
   }
+
+  // A caption is only measured against what can be seen.
+  claim every photo in result { has_what_shows(page, photo) }
 
   var photos = List<VisiblePhoto>()
   for index, object in page.objects {
@@ -76,7 +85,7 @@ pub fn visible_photos(page: Page) -> List<VisiblePhoto> {
 fn look_at(page: Page, index: Int) -> VisiblePhoto? {
   proved require is_photo(page.objects, index)
   claim (result is none) == is_hidden(page, index)
-  claim if result is some(photo) { photo.index == index }
+  claim if result is some(photo) { photo.index == index and has_what_shows(page, photo) }
 
   frame = try page.trimmed_frame(index)
   parts = visible_parts(page, index)
