@@ -10,6 +10,23 @@ pub data Entry { photo: Int, is_hidden: Bool, captions: List<Caption> }
 pub data Question { caption: Caption, photos: List<Int> }
 pub data Sheet { entries: List<Entry>, questions: List<Question>, other_text: List<Caption> }
 
+// A page with its sheet. Only these can be written to an album, so arrange's rules hold for all of
+// it.
+pub type Chapter {
+  pub readonly file_name: Text,
+  pub readonly page: Page,
+  pub readonly sheet: Sheet,
+}
+  claim groups_nest(@page.objects) and @sheet == arrange(@page)
+
+pub fn Chapter.new(take file_name: Text, take page: Page) -> Chapter {
+  proved require groups_nest(page.objects)
+  claim result.page == page
+
+  sheet = arrange(page)
+  Chapter { file_name, page, sheet }
+}
+
 spec fn is_on_page(objects: [Object], caption: Caption) -> Bool {
   0 <= caption.index < objects.size
     and objects[caption.index].content is :text(wording)

@@ -5,12 +5,12 @@
 import cli
 import io
 import system
-import ./album
+import ./album { Chapter }
 import ./cross_check { Disagreement }
 import ./loader { Damage }
 import ./old_program { OldProgram }
 import ./page { Page }
-import ./render { Chapter }
+import ./render
 
 type PageFiles = List<cli.File> where it.size > 0
 
@@ -22,19 +22,36 @@ data Options {
 
 Options is cli.Cli { pages as "PAGE", out as "-o --out FILE" }
 
-// No page gets into the album unless the old loader read exactly the same from the same file.
+// The album has a chapter for each file that's named, in order. No page gets into it unless the old
+// loader read exactly the same from that file. Finding the files that are named twice is only
+// tested.
 claim before render.write_album(chapters, _) {
-  every chapter in chapters { old_loader_agrees(chapter.page) }
+  any distinct_files(named) returned files {
+    is_command_line(named)
+      and chapters.size == files.size
+      and every at, file in files { loaders_agree(file, chapters[at].page) }
+  }
 }
 
-spec fn old_loader_agrees(page: Page) -> Bool {
-  any io.read(_, _) returned contents {
-    any OldProgram.load(given) returned old_page {
-      given == contents
-        and old_page == page
-        and loader.load(contents) returns new_page
-        and new_page == page
-    }
+// It's never written twice.
+claim before render.write_album(_, _) { not render.write_album called }
+
+// The album is the only file that's ever changed, and it's never saved over a page.
+claim never uses files except [files.read, io.save_or_print]
+
+claim before io.save_or_print(target, _) {
+  if target is some(path) { last is_scrapbook_page(path) returned false }
+}
+
+spec fn is_command_line(files: [cli.File]) -> Bool {
+  any cli.read<Options>(_, _, _, _, _) returned options { identical(options.pages[..], files) }
+}
+
+spec fn loaders_agree(file: cli.File, page: Page) -> Bool {
+  any read_page_file(asked) returned contents {
+    identical(asked, file)
+      and (any loader.load(given) returned new_page { given == contents and new_page == page })
+      and any OldProgram.load(given) returned old_page { given == contents and old_page == page }
   }
 }
 
@@ -57,9 +74,19 @@ fn distinct_files(files: [cli.File]) -> List<cli.File> {
   kept
 }
 
+fn read_page_file(file: cli.File) -> List<u8> {
+  claim if succeeds {
+    any io.read(from, _) returned contents { from == file.path() and contents == result }
+  }
+
+  io.read(file.path())
+}
+
 // If the page can't be used, this says why and returns none, so that one run names every such page.
 fn read_chapter(file: cli.File) -> Chapter? {
-  page = cross_check.load(io.read(file.path())) catch e {
+  claim if result is some(chapter) { loaders_agree(file, chapter.page) }
+
+  page = cross_check.load(read_page_file(file)) catch e {
     complain(match e {
       io.Error(error) => error.unquoted()
       Damage(damage) => "{file}: {damage.message}"
@@ -69,12 +96,41 @@ fn read_chapter(file: cli.File) -> Chapter? {
     return none
   }
 
-  sheet = album.arrange(page)
-  Chapter { file_name: "{file}", page, sheet }
+  Chapter("{file}", page)
+}
+
+// Leaves out the pages that can't be used.
+fn read_chapters(files: [cli.File]) -> List<Chapter> {
+  claim result.size <= files.size
+  claim if result.size == files.size {
+    every at, file in files { loaders_agree(file, result[at].page) }
+  }
+
+  var chapters = List<Chapter>()
+  for at, file in files {
+    invariant chapters.size <= at
+    invariant if chapters.size == at {
+      every done in 0..at { loaders_agree(files[done], chapters[done].page) }
+    }
+
+    if read_chapter(file) is some(chapter) { chapters.push(chapter) }
+  }
+
+  chapters
 }
 
 // This goes by the contents, since `--out *.scb` names a page that isn't one of the inputs.
 fn is_scrapbook_page(path: Path) -> Bool {
+  // It only says no if there's no regular file there, or it has read a start that isn't a page's.
+  claim if succeeds and not result {
+    (any io.stat(asked) returned found {
+      asked == path and not (found is some(entry) and entry.kind is :file)
+    })
+      or any io.File.read_exact(file, at, size) returned start {
+        file.name == path.display() and at == 0 and size == 4 and start != some("SCRP".bytes)
+      }
+  }
+
   stat = io.stat(path) else return false
   stat.kind is :file and io.open(path).read_exact(0, loader.magic.size) == loader.magic.bytes
 }
@@ -82,10 +138,6 @@ fn is_scrapbook_page(path: Path) -> Bool {
 type WouldOverwritePage {}
 
 fn deliver(chapters: [Chapter], out: Path?) {
-  claim before io.save_or_print(target, _) {
-    if target is some(path) { last is_scrapbook_page(path) returned false }
-  }
-
   if out is some(path) and is_scrapbook_page(path) { fail WouldOverwritePage {} }
   io.save_or_print(out, add => render.write_album(chapters, add))
 }
@@ -101,7 +153,7 @@ fn summary(chapters: [Chapter]) -> Text {
 fn main() -> u8 {
   options = cli.read<Options>("caption-rescue") catch e { return cli.report(e) }
   files = distinct_files(options.pages)
-  chapters = files.filter_map(file => read_chapter(file))
+  chapters = read_chapters(files)
   if chapters.size < files.size {
     complain("no album was written, since it would be missing text")
     return 1

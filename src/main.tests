@@ -1,7 +1,7 @@
 // These tests run the real main on a simulated machine, with the real C code.
 import server/scenarios {
-  CommandResult, check_all_or_nothing, check_concurrent, read_file, read_file_bytes, run_command,
-  write_file,
+  CommandResult, check_all_or_nothing, check_concurrent, main_host, read_file, read_file_bytes,
+  run_command, write_file,
 }
 import ./old_program { OldProgram }
 import ./test_pages { RefusesAll, at, page_of, text, varied_page }
@@ -37,6 +37,16 @@ test "the album is printed or saved, with its pages in the order given" with sce
 test "a page that's named twice appears once" with scenarios {
   with_pages(() => {
     expect run_command("winter.scb ./winter.scb") == run_command("winter.scb")
+  })
+}
+
+test "a page that's named again later keeps its first place, and a copy is another page"
+    with scenarios {
+  with_pages(() => {
+    write_file("copy.scb", read_file_bytes("winter.scb") else panic("it was just written"))
+    once_each = run_command("winter.scb summer.scb copy.scb")
+    expect once_each.stdout.count(">Snow<") == 2
+    expect run_command("winter.scb summer.scb winter.scb copy.scb") == once_each
   })
 }
 
@@ -97,6 +107,16 @@ test "a page is never overwritten, whether or not it's an input" with scenarios 
     expect run_command("summer.scb --out {out}")
       == CommandResult { exit_code: 2, stderr: "caption-rescue: --out names a scrapbook page\n" }
     expect read_file_bytes(out) == before
+  })
+}
+
+test "a page at --out that can't be read is left alone" with scenarios {
+  with_pages(() => {
+    before = read_file_bytes("winter.scb")
+    main_host().edit_disk(disk => disk.denied = ["winter.scb"])
+    expect run_command("summer.scb --out winter.scb").exit_code == 3
+    main_host().edit_disk(disk => disk.denied = [])
+    expect read_file_bytes("winter.scb") == before
   })
 }
 

@@ -1,10 +1,8 @@
 // Writes the album as one web page that has its pictures inside it.
 import codec
 import markup
-import ./album { Caption, Entry, Question, Sheet }
-import ./page { Object, Page, Photo }
-
-pub data Chapter { file_name: Text, page: Page, sheet: Sheet }
+import ./album { Caption, Chapter, Entry, Question }
+import ./page { Object, Photo }
 
 const style: Html = embed "style.html"
 

@@ -1,8 +1,9 @@
 import html
+import ./page { Page }
 import ./test_pages { Sketch, at, page_of, photo, sketched_page, sticker, text }
 
 fn album_of(pages: [Page]) -> Text {
-  chapters = pages.map(page => Chapter { file_name: "page.scb", page, sheet: album.arrange(page) })
+  chapters = pages.map(page => Chapter("page.scb", page))
   var bytes = List<u8>()
   write_album(chapters, piece => bytes.extend(piece))
   bytes.into_text() else panic("an album is UTF-8")
