@@ -1,8 +1,14 @@
-// Writes the album as one web page that has its pictures inside it.
+// Writes the album as one web page that has its pictures inside it. Each part claims what a reader
+// will find in it, and `joined` adds those up.
 import codec
 import markup
-import ./album { Caption, Chapter, Entry, Question }
+import ./album { Caption, Chapter, Entry, Question, Sheet }
+import ./contents {
+  chapter_marks, entry_marks, figure_marks, label_words, other_text_marks, question_marks,
+  wording_mark, wording_marks,
+}
 import ./page { Object, Photo }
+import ./reading { is_plain, is_whole, marks, marks_of_list, one_mark, paragraph_marks, reads_as }
 
 const style: Html = embed "style.html"
 
@@ -13,21 +19,26 @@ pub fn write_album<E>(chapters: [Chapter], add: fn([u8]) fails E) {
 }
 
 fn opening(chapters: [Chapter]) -> Html {
-  var links = List<Html>()
+  claim is_plain(result.text())
+
+  var links: Html = ""
   for at, chapter in chapters {
+    invariant is_plain(links.text())
+
     count = chapter.sheet.questions.size
     if count == 0 { continue }
-    links.push(
-      "<li><a href='#page-{at + 1}'>Page {at + 1}</a> has {count.with_noun("question", "questions")} for you.</li>"
-    )
+    link: Html = "<li><a href='#page-{at + 1}'>Page {at + 1}</a> has {count.with_noun("question", "questions")} for you.</li>"
+    prove is_plain(link.text())
+    links.add(link)
   }
 
-  summary: Html = if links.is_empty() {
+  summary: Html = if links.text().is_empty() {
     "<p>There are no questions to answer.</p>"
   } else {
     "<ul>{links}</ul>"
   }
 
+  prove is_plain(summary.text()) and is_plain(style.text())
   """
     <!doctype html>
     <meta charset="utf-8">
@@ -39,43 +50,92 @@ fn opening(chapters: [Chapter]) -> Html {
     """
 }
 
-fn section(page_number: Int, chapter: Chapter) -> Html {
-  sheet = chapter.sheet
-  var photo_numbers = Map<Int, Int>(), figures = List<Html>(), questions = List<Html>()
-  for at, entry in sheet.entries {
-    :photo(photo) = chapter.page.objects[entry.photo].content else panic("an entry is of a photo")
-    photo_numbers[entry.photo] = at + 1
-    figures.push(figure(page_number, at + 1, photo, entry))
-  }
+fn joined(parts: [Html]) -> Html {
+  proved require every part in parts { is_whole(part.text()) }
+  claim reads_as(result, parts.flat_map(part => marks(part.text()))) by { marks_of_list(parts) }
 
-  for at, question in sheet.questions {
-    questions.push(ask(page_number, at + 1, question, photo_numbers))
-  }
+  html = Html.join(parts)
+  prove html.text().bytes == parts.flat_map(part => part.text().bytes)
+  html
+}
+
+fn section(page_number: Int, chapter: Chapter) -> Html {
+  claim reads_as(result, chapter_marks(chapter.page.objects, chapter.sheet))
+
+  joined([
+    heading(page_number, chapter.file_name),
+    "<div class=\"photos\">\n",
+    figures(page_number, chapter.page.objects, chapter.sheet.entries),
+    "</div>\n",
+    questions(page_number, chapter.sheet),
+    other_text(chapter.sheet.other_text),
+    stickers(chapter.page.objects),
+    "</section>\n",
+  ])
+}
+
+fn heading(page_number: Int, file_name: Str) -> Html {
+  claim is_plain(result.text())
 
   """
     <section id="page-{page_number}">
-    <h2>Page {page_number} <small>{chapter.file_name}</small></h2>
-    <div class="photos">
-    {figures}</div>
-    {questions}{other_text(sheet.other_text)}{stickers(chapter.page.objects)}</section>
+    <h2>Page {page_number} <small>{file_name}</small></h2>
 
     """
+}
+
+fn figures(page_number: Int, objects: [Object], entries: [Entry]) -> Html {
+  claim reads_as(
+    result,
+    range_list(0, entries.size).flat_map(at => entry_marks(objects, entries, at)),
+  )
+
+  parts = List.filled_by(entries.size, at => {
+    :photo(photo) = objects[entries[at].photo].content else panic("an entry is of a photo")
+    figure(page_number, at + 1, photo, entries[at])
+  })
+
+  proof flat_map_same(
+    parts,
+    part => marks(part.text()),
+    range_list(0, entries.size),
+    at => entry_marks(objects, entries, at),
+  )
+  joined(parts)
 }
 
 fn figure(page_number: Int, number: Int, photo: Photo, entry: Entry) -> Html {
-  remark = if entry.is_hidden { ", which was completely hidden on the page" } else { "" }
-  """
-    <figure id="page-{page_number}-photo-{number}">
-    {picture(photo)}
-    <figcaption>
-    <p class="note">Photo {number}: {photo.name}{remark}</p>
-    {entry.captions.map(wording)}</figcaption>
-    </figure>
+  claim reads_as(result, figure_marks(number, photo, entry))
 
-    """
+  start: Html = "<figure id=\"page-{page_number}-photo-{number}\">\n"
+  prove reads_as(start, [:figure]) by { one_mark(start.text()) }
+  end: Html = "</figure>\n"
+  prove reads_as(end, [:end_of_figure]) by { one_mark(end.text()) }
+  joined([
+    start,
+    picture(photo),
+    "\n<figcaption>\n",
+    label(number, photo, entry),
+    paragraphs(entry.captions),
+    "</figcaption>\n",
+    end,
+  ])
+}
+
+fn label(number: Int, photo: Photo, entry: Entry) -> Html {
+  claim reads_as(result, [:label(label_words(number, photo, entry))]) by {
+    paragraph_marks(label_words(number, photo, entry))
+  }
+
+  remark = if entry.is_hidden { ", which was completely hidden on the page" } else { "" }
+  words: Html = "Photo {number}: {photo.name}{remark}"
+  prove words.text().bytes == label_words(number, photo, entry)
+  "<p class=\"note\">{words}</p>\n"
 }
 
 fn picture(photo: Photo) -> Html {
+  claim is_plain(result.text())
+
   format =
     picture_format(photo.picture) else return "<p class='note'>This picture can't be shown.</p>"
   address = "data:image/{format.name};base64,{codec.base64(photo.picture)}"
@@ -94,31 +154,78 @@ fn picture_format(bytes: [u8]) -> PictureFormat? {
   }
 }
 
+fn questions(page_number: Int, sheet: Sheet) -> Html {
+  claim reads_as(result, sheet.questions.flat_map(question => question_marks(question)))
+
+  var photo_numbers = Map<Int, Int>()
+  for at, entry in sheet.entries { photo_numbers[entry.photo] = at + 1 }
+  parts = List.filled_by(
+    sheet.questions.size,
+    at => ask(page_number, at + 1, sheet.questions[at], photo_numbers),
+  )
+  proof flat_map_same(
+    parts,
+    part => marks(part.text()),
+    sheet.questions,
+    question => question_marks(question),
+  )
+  joined(parts)
+}
+
 fn ask(page_number: Int, number: Int, question: Question, photo_numbers: Map<Int, Int>) -> Html {
+  claim reads_as(result, question_marks(question))
+
   offered =
     question.photos.map(photo => photo_numbers.get(photo) else panic("each photo has a number"))
-  var choices = List<Html>()
-  for at, photo in offered.sorted() {
-    separator = if at == 0 { "" } else if at == offered.size - 1 { " or " } else { ", " }
-    choices.push("{separator}<a href='#page-{page_number}-photo-{photo}'>photo {photo}</a>")
+  asking: Html = "<p><b>Question {number}.</b> Does this describe {choices(page_number, offered.sorted())}?</p>\n"
+  prove is_plain(asking.text())
+  start: Html = "<div class=\"question\">\n"
+  prove reads_as(start, [:question]) by { one_mark(start.text()) }
+  joined([start, asking, wording(question.caption), "</div>\n"])
+}
+
+fn choices(page_number: Int, photo_numbers: [Int]) -> Html {
+  claim is_plain(result.text())
+
+  var links: Html = ""
+  for at, photo in photo_numbers {
+    invariant is_plain(links.text())
+
+    separator = if at == 0 { "" } else if at == photo_numbers.size - 1 { " or " } else { ", " }
+    link: Html = "{separator}<a href='#page-{page_number}-photo-{photo}'>photo {photo}</a>"
+    prove is_plain(link.text())
+    links.add(link)
   }
 
-  """
-    <div class="question">
-    <p><b>Question {number}.</b> Does this describe {choices}?</p>
-    {wording(question.caption)}</div>
-
-    """
+  links
 }
 
 fn other_text(captions: [Caption]) -> Html {
+  claim reads_as(result, other_text_marks(captions))
+
   if captions.is_empty() { return "" }
-  "<h3>Also written on this page</h3>\n{captions.map(wording)}"
+  title: Html = "<h3>Also written on this page</h3>\n"
+  prove reads_as(title, [:other_text]) by { one_mark(title.text()) }
+  joined([title, paragraphs(captions)])
 }
 
-fn wording(caption: Caption) -> Html { "<p class='wording' dir='auto'>{caption.wording}</p>\n" }
+fn paragraphs(captions: [Caption]) -> Html {
+  claim reads_as(result, wording_marks(captions))
+
+  joined(captions.map(wording))
+}
+
+fn wording(caption: Caption) -> Html {
+  claim reads_as(result, [wording_mark(caption)]) by {
+    paragraph_marks(caption.wording.bytes.html_escaped())
+  }
+
+  "<p class='wording' dir='auto'>{caption.wording}</p>\n"
+}
 
 fn stickers(objects: [Object]) -> Html {
+  claim is_plain(result.text())
+
   names =
     objects.filter_map(object => if object.content is :sticker(name) { some(name) } else { none })
   if names.is_empty() { return "" }

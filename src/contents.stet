@@ -1,0 +1,48 @@
+// What a reader has to find in the album's HTML. render.stet is proved to write just this.
+import ./album { Caption, Entry, Question, Sheet }
+import ./page { Object, Photo }
+import ./reading { Mark }
+
+// Each caption is in its photo's figure, in a question or under the last heading, as on the sheet.
+pub spec fn chapter_marks(objects: [Object], sheet: Sheet) -> [Mark] {
+  range_list(0, sheet.entries.size).flat_map(at => entry_marks(objects, sheet.entries, at))
+    + sheet.questions.flat_map(question => question_marks(question))
+    + other_text_marks(sheet.other_text)
+}
+
+pub spec fn entry_marks(objects: [Object], entries: [Entry], at: Int) -> [Mark] {
+  entry = entries.get(at) else return []
+  object = objects.get(entry.photo) else return []
+  if object.content is :photo(photo) { figure_marks(at + 1, photo, entry) } else { [] }
+}
+
+pub spec fn figure_marks(number: Int, photo: Photo, entry: Entry) -> [Mark] {
+  [Mark.figure, :label(label_words(number, photo, entry))]
+    + wording_marks(entry.captions)
+    + [Mark.end_of_figure]
+}
+
+pub spec fn label_words(number: Int, photo: Photo, entry: Entry) -> [u8] {
+  remark = if entry.is_hidden { ", which was completely hidden on the page" } else { "" }
+  "Photo ".bytes
+    + signed_decimal(number)
+    + ": ".bytes
+    + photo.name.bytes.html_escaped()
+    + remark.bytes.html_escaped()
+}
+
+pub spec fn question_marks(question: Question) -> [Mark] {
+  [:question, wording_mark(question.caption)]
+}
+
+pub spec fn other_text_marks(captions: [Caption]) -> [Mark] {
+  if captions.is_empty() { [] } else { [Mark.other_text] + wording_marks(captions) }
+}
+
+pub spec fn wording_marks(captions: [Caption]) -> [Mark] {
+  captions.map(caption => wording_mark(caption))
+}
+
+pub spec fn wording_mark(caption: Caption) -> Mark {
+  :wording(caption.wording.bytes.html_escaped())
+}

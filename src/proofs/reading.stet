@@ -1,0 +1,113 @@
+// How the marks of some HTML follow from those of its parts.
+part of reading
+
+proof fn text_is_plain(text: [u8]) {
+  about is_plain(text)
+  claim text.has('<') or is_plain(text)
+}
+
+proof fn plain_parts_join(first: [u8], second: [u8]) {
+  about is_plain(first + second)
+  claim if is_plain(first) and is_plain(second) { is_plain(first + second) }
+}
+
+proof fn plain_is_skipped(html: [u8], rest: [u8]) {
+  require is_plain(html)
+  claim marks(html + rest) == marks(rest)
+
+  if not html.is_empty() {
+    plain_is_skipped(html[1..], rest)
+    prove mark_at_start(html + rest).is_empty()
+    prove (html + rest)[1..] == html[1..] + rest
+  }
+}
+
+proof fn plain_has_no_marks(html: [u8]) {
+  require is_plain(html)
+
+  about marks(html)
+  claim is_whole(html) and marks(html).is_empty()
+
+  plain_is_skipped(html, [])
+  prove every rest: Rest { marks(html + rest.bytes) == marks(rest.bytes) } by {
+    plain_is_skipped(html, rest.bytes)
+  }
+}
+
+// It begins with a tag, and has all of that tag's words.
+spec fn has_one_mark(html: [u8]) -> Bool {
+  html.has('>')
+    and is_plain(html[1..])
+    and if html.starts_with(label_tag) or html.starts_with(wording_tag) { html[1..].has('<') }
+}
+
+proof fn one_mark_then(html: [u8], rest: [u8]) {
+  require has_one_mark(html)
+  claim marks(html + rest) == mark_at_start(html) + marks(rest)
+
+  plain_is_skipped(html[1..], rest)
+  prove (html + rest)[1..] == html[1..] + rest
+  prove mark_at_start(html + rest) == mark_at_start(html)
+}
+
+pub proof fn one_mark(html: [u8]) {
+  require has_one_mark(html)
+
+  claim is_whole(html) and marks(html) == mark_at_start(html)
+
+  one_mark_then(html, [])
+  prove every rest: Rest {
+    marks(html + rest.bytes) == mark_at_start(html) + marks(rest.bytes)
+  } by {
+    one_mark_then(html, rest.bytes)
+  }
+}
+
+pub proof fn paragraph_marks(words: [u8]) {
+  require not words.has('<')
+
+  spec label = label_tag.bytes + words + "</p>\n".bytes
+  spec wording = wording_tag.bytes + words + "</p>\n".bytes
+  claim is_whole(label) and marks(label) == [:label(words)]
+  claim is_whole(wording) and marks(wording) == [:wording(words)]
+
+  cut_join(words, '<', "/p>\n")
+  prove label[1..] == label_tag.bytes[1..] + words + "</p>\n".bytes
+  prove wording[1..] == wording_tag.bytes[1..] + words + "</p>\n".bytes
+  prove label[label_tag.size..] == words + ['<'] + "/p>\n".bytes
+  prove wording[wording_tag.size..] == words + ['<'] + "/p>\n".bytes
+  one_mark(label)
+  one_mark(wording)
+}
+
+proof fn followed_by(html: [u8], rest: Rest) {
+  require is_whole(html)
+  claim marks(html + rest.bytes) == marks(html) + marks(rest.bytes)
+}
+
+proof fn marks_join(first: [u8], second: [u8]) {
+  require is_whole(first), is_whole(second)
+  claim is_whole(first + second) and marks(first + second) == marks(first) + marks(second)
+
+  followed_by(first, Rest { bytes: second })
+  prove every rest: Rest {
+    marks(first + second + rest.bytes) == marks(first + second) + marks(rest.bytes)
+  } by {
+    followed_by(first, Rest { bytes: second + rest.bytes })
+    followed_by(second, rest)
+  }
+}
+
+pub proof fn marks_of_list(parts: [Html]) {
+  require every part in parts { is_whole(part.text()) }
+
+  spec joined = parts.flat_map(part => part.text().bytes)
+  claim is_whole(joined) and marks(joined) == parts.flat_map(part => marks(part.text()))
+
+  if parts.last() is some(last) {
+    earlier = parts[..parts.size - 1]
+    marks_of_list(earlier)
+    marks_join(earlier.flat_map(part => part.text().bytes), last.text())
+    prove joined == earlier.flat_map(part => part.text().bytes) + last.text().bytes
+  }
+}
