@@ -1,7 +1,7 @@
 // Sorts a page's photos and text into a sheet of the album. Objects are named by their index on the
 // page, and each list runs from the top of the page to the bottom.
 import ./grouping { groups_allow, is_grouped, is_grouped_with_only, share_a_group }
-import ./page { Object, Page, groups_nest, is_photo, photos_between }
+import ./page { Object, Page, groups_nest, is_photo, no_text_has_a_zero, photos_between }
 import ./pairing { Home, could_describe, home_of }
 import ./visibility { VisiblePhoto, is_hidden, visible_photos }
 
@@ -17,23 +17,24 @@ pub type Chapter {
   pub readonly page: Page,
   pub readonly sheet: Sheet,
 }
-  claim groups_nest(@page.objects) and @sheet == arrange(@page)
+  claim groups_nest(@page.objects) and no_text_has_a_zero(@page.objects)
+  claim arrange(@page) returns _ and @sheet == arrange(@page)
 
 pub fn Chapter.new(take file_name: Text, take page: Page) -> Chapter {
-  proved require groups_nest(page.objects)
+  proved require groups_nest(page.objects), no_text_has_a_zero(page.objects)
   claim result.page == page
 
   sheet = arrange(page)
   Chapter { file_name, page, sheet }
 }
 
-spec fn is_on_page(objects: [Object], caption: Caption) -> Bool {
+pub spec fn is_on_page(objects: [Object], caption: Caption) -> Bool {
   0 <= caption.index < objects.size
     and objects[caption.index].content is :text(wording)
     and wording == caption.wording
 }
 
-spec fn appearances(sheet: Sheet, caption: Caption) -> Int {
+pub spec fn appearances(sheet: Sheet, caption: Caption) -> Int {
   sheet.entries.sum(entry => entry.captions.count(other => other == caption))
     + sheet.questions.count(question => question.caption == caption)
     + sheet.other_text.count(other => other == caption)

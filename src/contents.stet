@@ -1,7 +1,41 @@
 // What a reader has to find in the album's HTML. render.stet is proved to write just this.
-import ./album { Caption, Entry, Question, Sheet }
-import ./page { Object, Photo }
+import ./album { Caption, Chapter, Entry, Question, Sheet, appearances, is_on_page }
+import ./page { Object, Page, Photo, is_photo }
 import ./reading { Mark }
+
+part proofs/contents
+
+// Rule 1, with no sheet in between: any wording is among a chapter's marks just as often as it's on
+// the page.
+pub proof fn each_text_is_there_once(chapter: Chapter, words: [u8]) {
+  spec objects = chapter.page.objects
+  claim chapter_marks(objects, chapter.sheet).count(mark => mark == :wording(words))
+    == texts_saying(objects, words)
+
+  marks_count(objects, chapter.sheet, words)
+  listed_count(chapter.page, chapter.sheet, words)
+}
+
+// Escaping changes no wording, since a browser decodes it back to what was on the page.
+pub proof fn wording_reads_back(chapter: Chapter) {
+  claim every object in chapter.page.objects {
+    if object.content is :text(wording) {
+      wording.bytes.html_escaped().html_decoded() == some(wording.bytes)
+    }
+  } by {
+    if object.content is :text(words) { html_reads_back(words) }
+  }
+}
+
+spec fn texts_saying(objects: [Object], words: [u8]) -> Int {
+  objects.count(object => object.content is :text(wording) and says(wording, words))
+}
+
+spec fn says(wording: [u8], words: [u8]) -> Bool { wording.html_escaped() == words }
+
+pub spec fn album_marks(chapters: [Chapter]) -> [Mark] {
+  chapters.flat_map(chapter => chapter_marks(chapter.page.objects, chapter.sheet))
+}
 
 // Each caption is in its photo's figure, in a question or under the last heading, as on the sheet.
 pub spec fn chapter_marks(objects: [Object], sheet: Sheet) -> [Mark] {

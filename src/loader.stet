@@ -1,6 +1,6 @@
 // The new loader, which replaces sb_load. legacy/scrapbook.h describes the format.
 import cursor { Cursor }
-import ./page { Content, Object, Page, Photo, groups_nest, holds }
+import ./page { Content, Object, Page, Photo, groups_nest, holds, no_text_has_a_zero }
 import ./rect { Length, Rect }
 
 pub const magic = "SCRP"
@@ -21,7 +21,9 @@ pub table Damage  | message: Str {
 type Scope { x: Int, y: Int, layer: Int, last: Int }
 
 pub fn load(file: [u8]) -> Page {
-  claim if succeeds { groups_nest(result.objects) }
+  claim if succeeds {
+    groups_nest(result.objects) and no_text_has_a_zero(result.objects)
+  }
 
   var input = cursor.new(file.strip_prefix(magic) else fail Damage.not_a_page)
   page = read_page(edit input) catch cursor.Error(_) { fail Damage.cut_short }
@@ -38,12 +40,13 @@ fn read_page(edit input: Cursor) -> Page {
 }
 
 fn read_objects(edit input: Cursor, count: Int) -> List<Object> {
-  claim if succeeds { groups_nest(result) }
+  claim if succeeds { groups_nest(result) and no_text_has_a_zero(result) }
 
   var objects = List<Object>()
   var scopes: List<Scope> = [Scope { x: 0, y: 0, layer: 0, last: count - 1 }]
   for index in 0..count {
     invariant objects.size == index and groups_nest(objects) and inner_ends_first(scopes)
+    invariant no_text_has_a_zero(objects)
 
     // Every group that hasn't ended has a scope.
     invariant every group in 0..index {

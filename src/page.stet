@@ -38,6 +38,13 @@ pub spec fn groups_nest(objects: [Object]) -> Bool {
   }
 }
 
+// HTML has no way to write a zero byte.
+pub spec fn no_text_has_a_zero(objects: [Object]) -> Bool {
+  every object in objects {
+    if object.content is :text(wording) { not wording.has(0) }
+  }
+}
+
 pub spec fn is_photo(objects: [Object], index: Int) -> Bool {
   0 <= index < objects.size and objects[index].content is :photo(_)
 }

@@ -4,11 +4,13 @@ import codec
 import markup
 import ./album { Caption, Chapter, Entry, Question, Sheet }
 import ./contents {
-  chapter_marks, entry_marks, figure_marks, label_words, other_text_marks, question_marks,
-  wording_mark, wording_marks,
+  album_marks, chapter_marks, entry_marks, figure_marks, label_words, other_text_marks,
+  question_marks, wording_mark, wording_marks,
 }
 import ./page { Object, Photo }
-import ./reading { is_plain, is_whole, marks, marks_of_list, one_mark, paragraph_marks, reads_as }
+import ./reading {
+  is_plain, is_whole, marks, marks_join, marks_of_list, one_mark, paragraph_marks, reads_as,
+}
 
 const style: Html = embed "style.html"
 
@@ -16,6 +18,33 @@ const style: Html = embed "style.html"
 pub fn write_album<E>(chapters: [Chapter], add: fn([u8]) fails E) {
   add(opening(chapters).text())
   for at, chapter in chapters { add(section(at + 1, chapter).text()) }
+}
+
+// Collects what write_album passes to `add`. The command has no use for this. It is here to carry
+// write_album's claim, since a function can't name the calls of its own parameter.
+pub fn whole_album(chapters: [Chapter]) -> List<u8> {
+  claim marks(result) == album_marks(chapters)
+
+  var bytes = List<u8>()
+  spec var done = -1  // How many chapters are written, or -1 before the opening.
+  write_album(chapters, piece => {
+    invariant -1 <= done <= chapters.size
+    invariant is_whole(bytes) and marks(bytes) == album_marks(chapters[..max(done, 0)])
+
+    prove done < chapters.size
+    prove if done < 0 {
+      marks(piece).is_empty()
+    } else {
+      marks(piece) == chapter_marks(chapters[done].page.objects, chapters[done].sheet)
+    }
+
+    prove album_marks(chapters[..done + 1]) == album_marks(chapters[..max(done, 0)]) + marks(piece)
+    proof marks_join(bytes, piece)
+    bytes.extend(piece)
+    spec done += 1
+  })
+
+  bytes
 }
 
 fn opening(chapters: [Chapter]) -> Html {

@@ -4,9 +4,7 @@ import ./test_pages { Sketch, at, page_of, photo, sketched_page, sticker, text }
 
 fn album_of(pages: [Page]) -> Text {
   chapters = pages.map(page => Chapter("page.scb", page))
-  var bytes = List<u8>()
-  write_album(chapters, piece => bytes.extend(piece))
-  bytes.into_text() else panic("an album is UTF-8")
+  whole_album(chapters).into_text() else panic("an album is UTF-8")
 }
 
 // Reads the album as a browser would. Returns each wording with the id of the figure that it's in,

@@ -85,7 +85,7 @@ proof fn followed_by(html: [u8], rest: Rest) {
   claim marks(html + rest.bytes) == marks(html) + marks(rest.bytes)
 }
 
-proof fn marks_join(first: [u8], second: [u8]) {
+pub proof fn marks_join(first: [u8], second: [u8]) {
   require is_whole(first), is_whole(second)
   claim is_whole(first + second) and marks(first + second) == marks(first) + marks(second)
 

@@ -1,0 +1,107 @@
+// Counts a wording in a chapter's marks and on its page, by way of a list of the sheet's captions.
+part of contents
+
+spec fn listed(sheet: Sheet) -> [Caption] {
+  sheet.entries.flat_map(entry => entry.captions)
+    + sheet.questions.map(question => question.caption)
+    + sheet.other_text
+}
+
+spec fn saying(captions: [Caption], words: [u8]) -> Int {
+  captions.count(caption => says(caption.wording, words))
+}
+
+spec fn times_in(found: [Mark], words: [u8]) -> Int { found.count(mark => mark == :wording(words)) }
+
+proof fn wordings_count(captions: [Caption], words: [u8]) {
+  claim times_in(wording_marks(captions), words) == saying(captions, words)
+}
+
+proof fn entries_count(objects: [Object], entries: [Entry], count: Int, words: [u8]) {
+  require 0 <= count <= entries.size, every entry in entries { is_photo(objects, entry.photo) }
+  claim times_in(range_list(0, count).flat_map(at => entry_marks(objects, entries, at)), words)
+    == saying(entries[..count].flat_map(entry => entry.captions), words)
+
+  if count > 0 {
+    entries_count(objects, entries, count - 1, words)
+    wordings_count(entries[count - 1].captions, words)
+  }
+}
+
+proof fn questions_count(questions: [Question], words: [u8]) {
+  claim times_in(questions.flat_map(question => question_marks(question)), words)
+    == saying(questions.map(question => question.caption), words)
+}
+
+proof fn marks_count(objects: [Object], sheet: Sheet, words: [u8]) {
+  require every entry in sheet.entries { is_photo(objects, entry.photo) }
+  claim times_in(chapter_marks(objects, sheet), words) == saying(listed(sheet), words)
+
+  entries_count(objects, sheet.entries, sheet.entries.size, words)
+  questions_count(sheet.questions, words)
+  wordings_count(sheet.other_text, words)
+}
+
+proof fn count_in_entries(entries: [Entry], caption: Caption) {
+  claim entries.flat_map(entry => entry.captions).count(other => other == caption)
+    == entries.sum(entry => entry.captions.count(other => other == caption))
+
+  if entries.last() is some(last) {
+    earlier = entries[..entries.size - 1]
+    count_in_entries(earlier, caption)
+    prove entries.flat_map(entry => entry.captions)
+      == earlier.flat_map(entry => entry.captions) + last.captions
+  }
+}
+
+proof fn one_more_index(captions: [Caption], index: Int, words: [u8]) {
+  claim captions.count(caption => caption.index < index + 1 and says(caption.wording, words))
+    == captions.count(caption => caption.index < index and says(caption.wording, words))
+      + captions.count(caption => caption.index == index and says(caption.wording, words))
+}
+
+// The page's first objects have the wording as often as the captions with those indexes do.
+proof fn first_objects_count(page: Page, captions: [Caption], count: Size, words: [u8]) {
+  require count <= page.objects.size
+  require every caption in captions { is_on_page(page.objects, caption) }
+  require every caption: Caption {
+    captions.count(other => other == caption) == Int(is_on_page(page.objects, caption))
+  }
+
+  claim captions.count(caption => caption.index < count and says(caption.wording, words))
+    == texts_saying(page.objects[..count], words)
+
+  if count > 0 {
+    index = count - 1
+    first_objects_count(page, captions, index, words)
+    one_more_index(captions, index, words)
+    if page.objects[index].content is :text(wording) and says(wording, words) {
+      count_same(
+        captions,
+        other => other == Caption { index, wording },
+        other => other.index == index and says(other.wording, words),
+      )
+      prove is_on_page(page.objects, Caption { index, wording })
+    } else {
+      count_range(captions, other => other.index == index and says(other.wording, words))
+    }
+  }
+}
+
+proof fn listed_count(page: Page, sheet: Sheet, words: [u8]) {
+  require every caption: Caption {
+    appearances(sheet, caption) == Int(is_on_page(page.objects, caption))
+  }
+
+  claim saying(listed(sheet), words) == texts_saying(page.objects, words)
+
+  prove every caption: Caption {
+    listed(sheet).count(other => other == caption) == Int(is_on_page(page.objects, caption))
+  } by {
+    count_in_entries(sheet.entries, caption)
+  }
+
+  prove every caption in listed(sheet) { is_on_page(page.objects, caption) }
+
+  first_objects_count(page, listed(sheet), page.objects.size, words)
+}
