@@ -34,6 +34,11 @@ test "the covered part of a photo counts for nothing" {
   expect measure(at(50, 113, 40, 10), objects) == (33, 73)
 }
 
+test "a covered corner counts for nothing, though the photo shows on two sides of it" {
+  objects = [snap, photo("cover", at(20, 20, 100, 100))]
+  expect measure(at(50, 60, 40, 10), objects) == (30, 50)
+}
+
 test "lying on a backdrop is worth no more than being near it" {
   objects = [snap, photo("inset", at(10, 10, 30, 30))]
   expect measure(at(10, 43, 30, 10), objects) == (10, 30)

@@ -29,7 +29,9 @@ test "the album is printed or saved, with its pages in the order given" with sce
     stdout = read_file("album.html") else panic("no album was saved")
     expect run_command("winter.scb summer.scb") == CommandResult { stdout, stderr }
     expect stdout.cut_text("Page 2") is (first, some(second))
+      and first.contains("winter.scb")
       and first.contains("Snow")
+      and second.contains("summer.scb")
       and second.contains("Zoë, 1998")
   })
 }

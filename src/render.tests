@@ -100,13 +100,8 @@ test "pictures go inside the album, and hidden or unknown ones are pointed out" 
   expect source.count("This picture can't be shown.") == 1
 }
 
-// The address of each picture in the album.
-fn pictures(source: Str) -> List<Text> {
-  html.tokens(source).filter_map(token => if token is :start(tag) and tag.name == "img" {
-    tag.get("src")
-  } else {
-    none
-  })
+fn attributes(source: Str, name: Str) -> List<Text> {
+  html.tokens(source).filter_map(token => if token is :start(tag) { tag.get(name) } else { none })
 }
 
 test "each kind of picture is shown whole, under its own media type" {
@@ -120,7 +115,7 @@ test "each kind of picture is shown whole, under its own media type" {
   )
   bytes = codec.from_hex(start) else panic("it's written in hex")
   source = album_of([page_of([photo("snap", at(0, 0, 9, 9), picture: bytes)])])
-  expect pictures(source) == [address] and not source.contains("can't be shown")
+  expect attributes(source, "src") == [address] and not source.contains("can't be shown")
 }
 
 test "a picture whose signature is wrong or cut short gets a note, and keeps its caption" {
@@ -133,7 +128,46 @@ test "a picture whose signature is wrong or cut short gets a note, and keeps its
     source = album_of([
       page_of([photo("snap", at(0, 0, 9, 9), picture: bytes), text("Hi", at(0, 9, 9, 9))]),
     ])
-    expect pictures(source) == [] and source.count("This picture can't be shown.") == 1
+    expect attributes(source, "src") == [] and source.count("This picture can't be shown.") == 1
     expect wordings(source) == [("Hi", ["#page-1-photo-1"])]
   }
+}
+
+test "each figure has the whole of its own photo's picture" {
+  jpegs = List.filled_by(3, n => concat([[0xff, 0xd8, 0xff], List.filled(5000, u8(n))]))
+  row = List.filled_by(3, n => photo("snap{n}", at(200 - n * 100, 0, 90, 80), picture: jpegs[n]))
+  source = album_of([page_of(row)])
+  found = source.split_text("<figure ").list()
+  for n, jpeg in jpegs {
+    expect found[3 - n].contains("Photo {3 - n}: snap{n}<")
+    expect attributes(found[3 - n], "src") == ["data:image/jpeg;base64,{codec.base64(jpeg)}"]
+  }
+}
+
+test "questions are numbered on each page, and every link leads to its place" {
+  page = page_of([
+    photo("left", at(0, 0, 100, 80)),
+    photo("right", at(120, 0, 100, 80)),
+    text("first", at(105, 10, 10, 10)),
+    text("second", at(105, 30, 10, 10)),
+  ])
+  source = album_of([page, page_of([]), page])
+  expect source.count("Question 1.") == 2 and source.count("Question 2.") == 2
+  expect attributes(source, "id").join(" ")
+    == "page-1 page-1-photo-1 page-1-photo-2 page-2 page-3 page-3-photo-1 page-3-photo-2"
+  expect attributes(source, "href").join(" ")
+    == "#page-1 #page-3"
+      + " #page-1-photo-1 #page-1-photo-2".repeat(2)
+      + " #page-3-photo-1 #page-3-photo-2".repeat(2)
+  expect not source.contains("no questions") and album_of([page_of([])]).contains("no questions")
+}
+
+test "every sticker is listed" {
+  frame = at(0, 0, 9, 9)
+  expect album_of([page_of([sticker("shell", frame), sticker("star", frame)])])
+    .contains(">Stickers: shell, star<")
+}
+
+test "the style keeps a wording's spaces and line breaks" {
+  expect album_of([]).contains(".wording \{ white-space: pre-wrap;")
 }

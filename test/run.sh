@@ -50,6 +50,18 @@ END
 
 "$PROGRAM" seaside.scb garden.scb 2> err | cmp - album.html
 
+# Looking for a page at --out mustn't read from a pipe.
+mkfifo pipe
+timeout 60 cat pipe > piped &
+expect_exit 0 timeout 60 "$PROGRAM" seaside.scb garden.scb --out pipe
+wait $!
+cmp piped album.html
+
+# A page that's also named by a link appears once.
+ln seaside.scb hard
+ln -s garden.scb soft
+"$PROGRAM" seaside.scb garden.scb hard soft 2> err | cmp - album.html
+
 cp garden.scb original
 ln -s garden.scb link.html
 expect_exit 2 "$PROGRAM" --out ./*.scb
