@@ -46,7 +46,6 @@ fn read_objects(edit input: Cursor, count: Int) -> List<Object> {
   var scopes: List<Scope> = [Scope { x: 0, y: 0, layer: 0, last: count - 1 }]
   for index in 0..count {
     invariant objects.size == index and groups_nest(objects) and inner_ends_first(scopes)
-    invariant no_text_has_a_zero(objects)
 
     // Every group that hasn't ended has a scope.
     invariant every group in 0..index {

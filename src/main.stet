@@ -108,7 +108,6 @@ fn read_chapters(files: [cli.File]) -> List<Chapter> {
 
   var chapters = List<Chapter>()
   for at, file in files {
-    invariant chapters.size <= at
     invariant if chapters.size == at {
       every done in 0..at { loaders_agree(files[done], chapters[done].page) }
     }

@@ -100,6 +100,8 @@ pub fn home_of(page: Page, visible: [VisiblePhoto], caption: Int) -> Home {
   // A caption stays within its group at any distance. If all of the group's photos are hidden,
   // position can't choose among them.
   within_group = fits.filter(fit => grouped[0] <= fit.photo <= grouped[grouped.size - 1])
+
+  // A group's photos are consecutive, so that range has just the ones that it allows.
   prove within_group == rivals_among(page.objects, fits, caption)
   if within_group.is_empty() { :one_of(grouped) } else { choose(within_group) }
 }

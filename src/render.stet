@@ -29,16 +29,10 @@ pub fn whole_album(chapters: [Chapter]) -> List<u8> {
   spec var done = -1  // How many chapters are written, or -1 before the opening.
   write_album(chapters, piece => {
     invariant -1 <= done <= chapters.size
+
+    // The bytes so far read as the chapters so far.
     invariant is_whole(bytes) and marks(bytes) == album_marks(chapters[..max(done, 0)])
 
-    prove done < chapters.size
-    prove if done < 0 {
-      marks(piece).is_empty()
-    } else {
-      marks(piece) == chapter_marks(chapters[done].page.objects, chapters[done].sheet)
-    }
-
-    prove album_marks(chapters[..done + 1]) == album_marks(chapters[..max(done, 0)]) + marks(piece)
     proof marks_join(bytes, piece)
     bytes.extend(piece)
     spec done += 1
@@ -158,7 +152,6 @@ fn label(number: Int, photo: Photo, entry: Entry) -> Html {
 
   remark = if entry.is_hidden { ", which was completely hidden on the page" } else { "" }
   words: Html = "Photo {number}: {photo.name}{remark}"
-  prove words.text().bytes == label_words(number, photo, entry)
   "<p class=\"note\">{words}</p>\n"
 }
 

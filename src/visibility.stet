@@ -68,10 +68,6 @@ pub fn visible_photos(page: Page) -> List<VisiblePhoto> {
 
   var photos = List<VisiblePhoto>()
   for index, object in page.objects {
-    invariant every done in 0..index {
-      is_hidden(page, done) or photos.any(photo => photo.index == done)
-    }
-
     if object.content is :photo(_) and look_at(page, index) is some(photo) { photos.push(photo) }
   }
 

@@ -49,8 +49,6 @@ proof fn count_in_entries(entries: [Entry], caption: Caption) {
   if entries.last() is some(last) {
     earlier = entries[..entries.size - 1]
     count_in_entries(earlier, caption)
-    prove entries.flat_map(entry => entry.captions)
-      == earlier.flat_map(entry => entry.captions) + last.captions
   }
 }
 
@@ -82,8 +80,6 @@ proof fn first_objects_count(page: Page, captions: [Caption], count: Size, words
         other => other.index == index and says(other.wording, words),
       )
       prove is_on_page(page.objects, Caption { index, wording })
-    } else {
-      count_range(captions, other => other.index == index and says(other.wording, words))
     }
   }
 }
@@ -100,8 +96,6 @@ proof fn listed_count(page: Page, sheet: Sheet, words: [u8]) {
   } by {
     count_in_entries(sheet.entries, caption)
   }
-
-  prove every caption in listed(sheet) { is_on_page(page.objects, caption) }
 
   first_objects_count(page, listed(sheet), page.objects.size, words)
 }

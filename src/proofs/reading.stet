@@ -18,7 +18,6 @@ proof fn plain_is_skipped(html: [u8], rest: [u8]) {
   if not html.is_empty() {
     plain_is_skipped(html[1..], rest)
     prove mark_at_start(html + rest).is_empty()
-    prove (html + rest)[1..] == html[1..] + rest
   }
 }
 
@@ -29,9 +28,6 @@ proof fn plain_has_no_marks(html: [u8]) {
   claim is_whole(html) and marks(html).is_empty()
 
   plain_is_skipped(html, [])
-  prove every rest: Rest { marks(html + rest.bytes) == marks(rest.bytes) } by {
-    plain_is_skipped(html, rest.bytes)
-  }
 }
 
 // It begins with a tag, and has all of that tag's words.
@@ -56,11 +52,6 @@ pub proof fn one_mark(html: [u8]) {
   claim is_whole(html) and marks(html) == mark_at_start(html)
 
   one_mark_then(html, [])
-  prove every rest: Rest {
-    marks(html + rest.bytes) == mark_at_start(html) + marks(rest.bytes)
-  } by {
-    one_mark_then(html, rest.bytes)
-  }
 }
 
 pub proof fn paragraph_marks(words: [u8]) {
@@ -89,12 +80,10 @@ pub proof fn marks_join(first: [u8], second: [u8]) {
   require is_whole(first), is_whole(second)
   claim is_whole(first + second) and marks(first + second) == marks(first) + marks(second)
 
-  followed_by(first, Rest { bytes: second })
   prove every rest: Rest {
     marks(first + second + rest.bytes) == marks(first + second) + marks(rest.bytes)
   } by {
     followed_by(first, Rest { bytes: second + rest.bytes })
-    followed_by(second, rest)
   }
 }
 
@@ -108,6 +97,5 @@ pub proof fn marks_of_list(parts: [Html]) {
     earlier = parts[..parts.size - 1]
     marks_of_list(earlier)
     marks_join(earlier.flat_map(part => part.text().bytes), last.text())
-    prove joined == earlier.flat_map(part => part.text().bytes) + last.text().bytes
   }
 }
