@@ -29,22 +29,44 @@ Whatever part of a photo hangs over the page's edge is left out of all that's me
 5. **Questions.** If another photo's cost is within 5 of the lowest, the caption appears in a question.
 
 ## What's proved
-The first three are about the *sheet* that each loaded page is sorted into, before it becomes HTML.
-- Every piece of text on the page is on its sheet exactly once, with its wording unchanged.
-- A caption grouped with a single photo is with that photo.
-- A completely hidden photo has no caption, except one that's grouped with it alone.
-- The check passes a page only if the old loader returned exactly the same page for the same bytes.
-- Given the photos' costs, one wins only if no other is within the margin. Otherwise the question
-  offers all that are.
-- The album is saved only after the test for whether `--out` names a scrapbook page has said no.
+The numbers are those of the rules in NOTES.md. The proofs are about the album that a run writes. They
+don't say that a run finishes, or that it accepts a page.
+
+Each page is sorted into a *sheet* (src/album.stet), and on it:
+- **1.** Every piece of text on the page appears exactly once, with its wording unchanged.
+- **2.** A caption grouped with a single photo is with that photo. One grouped with several is with one
+  of those, or in a question that offers no others.
+- **3.** A photo of which nothing shows on the page has no caption, except one that's grouped with it
+  alone. A question only offers it for a caption in its group.
+- **4.** A caption is with a photo only if, by the steps above, it could describe no other. If it could
+  describe several, its question offers exactly those. This covers which photos compete, the 40 mm and
+  the margin of 5. It stops at the gaps and costs, which it takes as measured.
+- Every photo is listed once, and is called hidden exactly when nothing of it shows.
+
+The sheets are then written as HTML (src/render.stet, src/contents.stet):
+- The album's bytes have each sheet's text in order, and no other wording. Each caption is in the figure
+  that has its photo's name, in a question or with the other text, just as on the sheet. That carries
+  rules 1 to 3 to the album.
+- Each wording is there as often as it's on its page, and its escaped form decodes to the original.
+- This stops at a small reader, src/reading.stet, which looks for six tags. It's not a browser, and it
+  knows nothing of styles, pictures or links.
+
+Of the whole command (src/main.stet):
+- **5.** A page gets into the album only if both loaders read exactly that page from the file's bytes.
+  They're compared on every run, and the proof is that no page gets around that.
+- The album has a page for every file that's left once repeats are dropped, in order, with its own sheet.
+- **6.** The album is the only file that's written. It's only saved after a check, made on every run, has
+  found no regular file at `--out`, or one that doesn't begin as a page does. Another program could
+  still put a page there between the check and the save.
 
 ## What's only tested
-- Writing the sheets as HTML. The tests read it back, and find each text once, unchanged and in place.
-- The costs, the reach, the margin's size and which photos compete, against a slow model.
-- The C module, and that sound pages are accepted and read correctly. The loaders are also compared on
-  every run.
-- Recognizing a page at `--out`, passing every named page through the check and into the album, and
-  leaving the old album whole if saving fails.
+- The gaps and costs, and what counts as a backdrop, against a slow model.
+- The rest of the HTML: each photo's picture, in each of the four formats, the links that name a
+  question's photos, and the stickers. The tests read it with an HTML tokenizer, but not in a browser.
+- The C module, and that sound pages are accepted and read correctly.
+- Finding the files that are named twice.
+- That the album's bytes, and no others, reach the output, and that the old album is left whole if saving
+  fails.
 - Size. 500 pages with 500 MB of pictures took 3 seconds and about 500 MB of memory. The time for one
   page grows with at least the square of its objects, and pages with the format's maximum of 65,535
   took up to about 30 seconds (slow/fullest_pages.sh).

@@ -12,6 +12,7 @@ pub spec type Mark =
   | other_text  // the heading above the text that has no photo
   | wording(words: List<u8>)
 
+// The album's other notes have their class in single quotes, so they aren't taken for labels.
 const label_tag = `<p class="note">`
 const wording_tag = "<p class='wording' dir='auto'>"
 
