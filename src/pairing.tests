@@ -87,3 +87,22 @@ test "if every photo in its group is hidden, it asks about them all" {
   cover = photo("cover", at(0, 0, 300, 80), layer: 1)
   expect home([cover, group(3), left, right], under_right) == :one_of([2, 3])
 }
+
+const inset = photo("inset", at(5, 5, 25, 20))
+const at_foot_of_left = at(10, 68, 80, 10)
+
+test "an inset doesn't send a caption that's on its photo to the photo next door" {
+  below = photo("below", at(0, 82, 100, 80))
+  expect home([left, below], at_foot_of_left) == :near(0)
+  expect home([left, below, inset], at_foot_of_left) == :near(0)
+}
+
+test "an inset doesn't send a caption that's on its photo to the background behind that" {
+  expect home([photo("background", at(0, 0, 300, 200)), left, inset], at_foot_of_left) == :near(1)
+}
+
+test "an inset doesn't settle a question between its photo and the next" {
+  below = photo("below", at(0, 92, 100, 80))
+  caption = each(at(10, 80, 80, 10), at(10, 79, 80, 10))
+  expect home([left, below, inset], caption) == :one_of([0, 1])
+}
