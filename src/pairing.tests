@@ -1,5 +1,5 @@
 import ./rect { Rect }
-import ./test_pages { at, group, photo, text }
+import ./test_pages { Sketch, at, grid_mm, group, photo, sketched_page, text }
 import ./visibility { visible_photos }
 
 const left = photo("left", at(0, 0, 100, 80))
@@ -105,4 +105,51 @@ test "an inset doesn't settle a question between its photo and the next" {
   below = photo("below", at(0, 92, 100, 80))
   caption = each(at(10, 80, 80, 10), at(10, 79, 80, 10))
   expect home([left, below, inset], caption) == :one_of([0, 1])
+}
+
+// The rest is about the harm that a wrong cost would do. It knows nothing of how they're worked
+// out.
+fn photos_named(found: Home) -> List<Int> {
+  match found {
+    :grouped_with(chosen) | :near(chosen) => [chosen]
+    :one_of(photos) => photos
+    :no_photo => []
+  }
+}
+
+fn is_drawn_over(page: Page, front: Int, back: Int) -> Bool {
+  (over, under) = (page.objects[front], page.objects[back])
+  (over.layer, front) > (under.layer, back) and over.frame.patch().overlaps(under.frame.patch())
+}
+
+test "text written on a photo is about that one, or one on top of it" (sketches: List<Sketch>) {
+  page = sketched_page(sketches)
+  visible = visible_photos(page)
+  for under in visible {
+    for part in under.parts {
+      corner = at(part.across.start, part.down.start, grid_mm, grid_mm)
+      written = Page { ..page, objects: page.objects + [text("caption", corner)] }
+      named = photos_named(home_of(written, visible, page.objects.size))
+      expect not named.is_empty()
+      expect named.all(other => other == under.index or is_drawn_over(page, other, under.index))
+    }
+  }
+}
+
+test "a backdrop only ever passes a caption to a photo on top of it" (sketches: List<Sketch>) {
+  page = sketched_page(sketches)
+  visible = visible_photos(page)
+  no_backdrops = visible.map(seen => VisiblePhoto { ..seen, is_backdrop: false })
+  for index, sketch in sketches {
+    if sketch.kind is not :text { continue }
+    before = photos_named(home_of(page, no_backdrops, index))
+    after = photos_named(home_of(page, visible, index))
+    for gained in after {
+      expect before.has(gained) or before.any(under => is_drawn_over(page, gained, under))
+    }
+
+    for lost in before {
+      expect after.has(lost) or after.any(over => is_drawn_over(page, over, lost))
+    }
+  }
 }
