@@ -24,9 +24,11 @@ Whatever part of a photo hangs over the page's edge is left out of all that's me
 3. **Position.** Each photo that can be seen gets a cost, measured on its visible part: the gap in
    millimeters (across plus down), up to 20 more for not lining up with the caption, and up to 20 more
    for the share of the caption that isn't on it. The lowest cost wins.
-4. **Backdrops.** A photo with another lying wholly on it is a backdrop. Text on a backdrop counts as
-   10 mm off it, so that a caption just beneath the smaller photo still goes to that one.
-5. **Questions.** If another photo's cost is within 5 of the lowest, the caption appears in a question.
+4. **Questions.** If another photo's cost is within 5 of the lowest, the caption appears in a question.
+5. **Backdrops.** A photo with another lying wholly on it is a backdrop. If steps 3 and 4 pick a backdrop
+   that the text is on, it's compared again with just the photos on top of it, and this time the text
+   counts as 10 mm off it. So a caption just beneath a smaller photo still goes to that one. A photo
+   that's only partly on the backdrop can join it in a question, but can't rule it out.
 
 ## What's proved
 The numbers are those of the rules in NOTES.md. The proofs are about the album that a run writes. They

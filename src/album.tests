@@ -89,14 +89,30 @@ fn model_misalignment(written: Set<Int>, seen: [Int]) -> Int {
   20 * (shorter - written.count(line => first <= line <= last)) / shorter
 }
 
-fn model_cost(written: [Point], seen: [Point], is_backdrop: Bool) -> Int {
-  out_of_line = min(
+fn model_out_of_line(written: [Point], seen: [Point]) -> Int {
+  min(
     model_misalignment(Set.of(written.map(cell => cell.0)), seen.map(cell => cell.0)),
     model_misalignment(Set.of(written.map(cell => cell.1)), seen.map(cell => cell.1)),
   )
+}
+
+fn model_cost(written: [Point], seen: [Point]) -> Int {
   cells_off = written.count(cell => not seen.has(cell))
-  if is_backdrop and cells_off < written.size { return 30 + out_of_line }
-  model_gap(written, seen) + 20 * cells_off / written.size + out_of_line
+  model_gap(written, seen) + 20 * cells_off / written.size + model_out_of_line(written, seen)
+}
+
+fn model_best(costs: Map<Int, Int>) -> List<Int> {
+  costs.filter((_, cost) => costs.all((_, other) => cost <= other + 5)).keys()
+}
+
+fn is_partly_on(sketches: [Sketch], front: Int, back: Int) -> Bool {
+  (sketches[front].layer, front) > (sketches[back].layer, back)
+    and cells_on_page(sketches[front]).any(cell => cells_of(sketches[back]).has(cell))
+}
+
+fn is_wholly_on(sketches: [Sketch], front: Int, back: Int) -> Bool {
+  is_partly_on(sketches, front, back)
+    and cells_on_page(sketches[front]).all(cell => cells_of(sketches[back]).has(cell))
 }
 
 // Returns the photos of the group with the fewest, among those that hold the caption and any photo.
@@ -122,19 +138,27 @@ fn model_photos(sketches: [Sketch], seen: Map<Int, List<Point>>, caption: Int) -
   written = cells_of(sketches[caption])
   if grouped.is_empty() and seen.all((_, cells) => model_gap(written, cells) > 40) { return [] }
 
-  costs = Map.of(rivals, index => {
-    frame = cells_on_page(sketches[index])
-    is_backdrop = seen.any(
-      (other, _) => other != index and cells_on_page(sketches[other]).all(cell => frame.has(cell))
-    )
-    (index, model_cost(written, seen.get(index) else panic("a rival is seen"), is_backdrop))
-  })
+  costs = Map.of(rivals, index => (index, model_cost(written, seen[index])))
+  var photos = Set<Int>()
+  for leader in model_best(costs) {
+    is_backdrop = seen.any((other, _) => is_wholly_on(sketches, other, leader))
+    if not is_backdrop or not written.any(cell => seen[leader].has(cell)) {
+      photos.add(leader)
+      continue
+    }
 
-  costs.filter_map((index, cost) => if costs.all((_, other) => cost <= other + 5) {
-    some(index)
-  } else {
-    none
-  })
+    var rematch = costs.filter((other, _) => is_partly_on(sketches, other, leader))
+    handicap = 30 + model_out_of_line(written, seen[leader])
+    rematch[leader] = handicap
+    photos.extend(model_best(rematch))
+    if not rematch.any(
+      (other, cost) => is_wholly_on(sketches, other, leader) and cost + 5 < handicap
+    ) {
+      photos.add(leader)
+    }
+  }
+
+  photos.keys().sorted()
 }
 
 test "every caption lands where the model puts it" (sketches: List<Sketch>) {

@@ -6,10 +6,16 @@ import ./visibility { VisiblePhoto }
 const misalignment_cost = 20
 const off_photo_cost = 20
 
-// Text has to lie on a backdrop even if it's about a photo on top, so it's treated as this far off.
+// Text has to lie on a backdrop even if it's about a photo on top. So against those photos, and no
+// others, it's treated as this far off.
 const backdrop_gap = 10
 
-pub data Fit { photo: Int, gap: Int, cost: Int }
+pub data Fit {
+  photo: Int,
+  gap: Int,
+  cost: Int,
+  backdrop_cost: Int?,  // if the caption is on a backdrop, its cost against the photos on top
+}
 
 // Only the parts of the photo that can be seen count.
 pub fn Fit.of(caption: Patch, photo: VisiblePhoto) -> Fit {
@@ -21,17 +27,18 @@ pub fn Fit.of(caption: Patch, photo: VisiblePhoto) -> Fit {
     shared_area += caption.shared_area(part)
   }
 
-  if photo.is_backdrop and shared_area > 0 {
-    gap = backdrop_gap
-    shared_area = 0
-  }
-
   off_photo = off_photo_cost * (caption.area() - shared_area) / caption.area()
   out_of_line = min(
     misalignment(caption.across, photo.outline.across),
     misalignment(caption.down, photo.outline.down),
   )
-  Fit { photo: photo.index, gap, cost: gap + off_photo + out_of_line }
+  backdrop_cost = if photo.is_backdrop and shared_area > 0 {
+    some(backdrop_gap + off_photo_cost + out_of_line)
+  } else {
+    none
+  }
+
+  Fit { photo: photo.index, gap, cost: gap + off_photo + out_of_line, backdrop_cost }
 }
 
 // Two spans line up fully if the shorter is within the longer.

@@ -5,9 +5,14 @@ import ./visibility { visible_photos }
 
 const snap = photo("snap", at(0, 0, 100, 100))
 
-// Returns the gap and the cost for the first photo that can be seen.
+// This is for the first photo that can be seen.
+fn fit_of(caption: Rect, objects: [Object]) -> Fit {
+  Fit.of(caption.patch(), visible_photos(page_of(objects))[0])
+}
+
+// Returns the gap and the cost.
 fn measure(caption: Rect, objects: [Object] = [snap]) -> (Int, Int) {
-  fit = Fit.of(caption.patch(), visible_photos(page_of(objects))[0])
+  fit = fit_of(caption, objects)
   (fit.gap, fit.cost)
 }
 
@@ -39,10 +44,14 @@ test "a covered corner counts for nothing, though the photo shows on two sides o
   expect measure(at(50, 60, 40, 10), objects) == (30, 50)
 }
 
-test "lying on a backdrop is worth no more than being near it" {
+test "against photos on top, lying on a backdrop is worth no more than being near it" {
   objects = [snap, photo("inset", at(10, 10, 30, 30))]
-  expect measure(at(10, 43, 30, 10), objects) == (10, 30)
-  expect measure(at(10, 103, 30, 10), objects) == (3, 23)
+  expect fit_of(at(10, 43, 30, 10), objects) == Fit { photo: 0, gap: 0, cost: 0, backdrop_cost: 30 }
+  expect fit_of(at(95, 95, 10, 10), objects)
+    == Fit { photo: 0, gap: 0, cost: 25, backdrop_cost: 40 }
+  expect fit_of(at(10, 103, 30, 10), objects)
+    == Fit { photo: 0, gap: 3, cost: 23, backdrop_cost: none }
+  expect fit_of(at(10, 43, 30, 10), [snap]).backdrop_cost is none
 }
 
 test "the largest and farthest rectangles can be measured" {
@@ -50,5 +59,5 @@ test "the largest and farthest rectangles can be measured" {
   far = VisiblePhoto { index: 0, frame, parts: [frame], outline: frame, is_backdrop: false }
   gap = 2 * ((1 << 32) - 65_536)
   expect Fit.of(at((1 << 31) - 1, (1 << 31) - 1, 65_535, 65_535).patch(), far)
-    == Fit { photo: 0, gap, cost: gap + 40 }
+    == Fit { photo: 0, gap, cost: gap + 40, backdrop_cost: none }
 }

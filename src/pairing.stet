@@ -4,7 +4,7 @@ import ./grouping {
   groups_allow, is_grouped, is_grouped_with_only, photos_grouped_with, share_a_group,
 }
 import ./page { Object, Page, groups_nest, is_photo }
-import ./visibility { VisiblePhoto, is_hidden }
+import ./visibility { VisiblePhoto, is_hidden, is_on_top, is_within, lies_over, lies_within }
 
 // An ungrouped text that's more than this many millimeters from every photo isn't a caption.
 const reach = 40
@@ -36,9 +36,9 @@ pub spec fn could_describe(page: Page, visible: [VisiblePhoto], caption: Int, ph
 
   rivals = rivals_among(objects, fits_of(page, visible, caption), caption)
   if is_grouped(objects, caption) {
-    is_among_the_best(rivals, photo) or rivals.is_empty()
+    is_a_contender(page, rivals, photo) or rivals.is_empty()
   } else {
-    is_among_the_best(rivals, photo) and rivals.any(fit => fit.gap <= 40)
+    is_a_contender(page, rivals, photo) and rivals.any(fit => fit.gap <= 40)
   }
 }
 
@@ -46,12 +46,37 @@ spec fn rivals_among(objects: [Object], fits: [Fit], caption: Int) -> [Fit] {
   fits.filter(fit => groups_allow(objects, caption, fit.photo))
 }
 
-spec fn is_among_the_best(fits: [Fit], photo: Int) -> Bool {
+spec fn is_a_contender(page: Page, fits: [Fit], photo: Int) -> Bool {
   opaque
 
-  any fit in fits {
-    fit.photo == photo and every other in fits { fit.cost <= other.cost + 5 }
+  any leader in fits {
+    is_among_the_best(fits, leader) and contends_through(page, fits, leader, photo)
   }
+}
+
+spec fn is_among_the_best(fits: [Fit], fit: Fit) -> Bool {
+  fits.has(fit) and every other in fits { fit.cost <= other.cost + 5 }
+}
+
+// One of the best photos stands for itself. But if it's a backdrop with the caption on it, it's
+// compared again with the photos on top of it.
+spec fn contends_through(page: Page, fits: [Fit], leader: Fit, photo: Int) -> Bool {
+  opaque
+
+  cost = leader.backdrop_cost else return photo == leader.photo
+  (photo == leader.photo and every fit in fits {
+    if lies_over(page.objects, fit.photo, photo) and lies_within(page, fit.photo, photo) {
+      cost <= fit.cost + 5
+    }
+  })
+    or any fit in fits {
+      fit.photo == photo
+        and lies_over(page.objects, photo, leader.photo)
+        and fit.cost <= cost + 5
+        and every other in fits {
+          if lies_over(page.objects, other.photo, leader.photo) { fit.cost <= other.cost + 5 }
+        }
+    }
 }
 
 pub fn home_of(page: Page, visible: [VisiblePhoto], caption: Int) -> Home {
@@ -94,7 +119,7 @@ pub fn home_of(page: Page, visible: [VisiblePhoto], caption: Int) -> Home {
 
   if grouped.is_empty() {
     prove fits == rivals_among(page.objects, fits, caption)
-    return if fits.any(fit => fit.gap <= reach) { choose(fits) } else { :no_photo }
+    return if fits.any(fit => fit.gap <= reach) { choose(page, fits) } else { :no_photo }
   }
 
   // A caption stays within its group at any distance. If all of the group's photos are hidden,
@@ -103,7 +128,7 @@ pub fn home_of(page: Page, visible: [VisiblePhoto], caption: Int) -> Home {
 
   // A group's photos are consecutive, so that range has just the ones that it allows.
   prove within_group == rivals_among(page.objects, fits, caption)
-  if within_group.is_empty() { :one_of(grouped) } else { choose(within_group) }
+  if within_group.is_empty() { :one_of(grouped) } else { choose(page, within_group) }
 }
 
 fn fits_of(page: Page, visible: [VisiblePhoto], caption: Int) -> List<Fit> {
@@ -113,11 +138,11 @@ fn fits_of(page: Page, visible: [VisiblePhoto], caption: Int) -> List<Fit> {
   visible.map(photo => Fit.of(patch, photo))
 }
 
-fn choose(fits: [Fit]) -> Home {
-  proved require not fits.is_empty()
+fn choose(page: Page, fits: [Fit]) -> Home {
+  proved require not fits.is_empty(), every fit in fits { is_photo(page.objects, fit.photo) }
 
   // A photo wins only if no other comes close. Otherwise, the question offers all that do.
-  claim every photo: Int { result.names(photo) == is_among_the_best(fits, photo) }
+  claim every photo: Int { result.names(photo) == is_a_contender(page, fits, photo) }
   claim match result {
     :near(photo) => fits.any(fit => fit.photo == photo)
     :one_of(photos) => photos.size >= 2
@@ -125,7 +150,97 @@ fn choose(fits: [Fit]) -> Home {
     :grouped_with(_) | :no_photo => false
   }
 
-  best = fits.min_by(fit => fit.cost) else panic("there's at least one fit")
-  contenders = fits.filter(fit => fit.cost <= best.cost + margin).map(fit => fit.photo)
+  // Whatever backdrops there are, a caption only passes from one of the best photos to one on top.
+  claim every photo: Int {
+    if result.names(photo) {
+      any fit in fits {
+        is_among_the_best(fits, fit)
+          and (fit.photo == photo or lies_over(page.objects, photo, fit.photo))
+      }
+    }
+  }
+
+  claim every fit in fits {
+    if is_among_the_best(fits, fit) and not result.names(fit.photo) {
+      any other in fits {
+        result.names(other.photo) and lies_over(page.objects, other.photo, fit.photo)
+      }
+    }
+  }
+
+  leaders = best_of(fits)
+  var contenders = List<Int>()
+  for at, leader in leaders {
+    invariant at == 0 or not contenders.is_empty()
+    invariant every photo in contenders { fits.any(fit => fit.photo == photo) }
+    invariant every photo: Int {
+      contenders.has(photo)
+        == any done in leaders[..at] { contends_through(page, fits, done, photo) }
+    }
+
+    invariant every done in leaders[..at] {
+      contenders.has(done.photo) or any other in fits {
+        contenders.has(other.photo) and lies_over(page.objects, other.photo, done.photo)
+      }
+    }
+
+    contenders.append(contenders_from(page, fits, leader))
+  }
+
+  prove every photo: Int { contenders.has(photo) == is_a_contender(page, fits, photo) }
+  contenders.sort()
+  contenders.dedup()
   if contenders is [only] { :near(only) } else { :one_of(contenders) }
+}
+
+// Returns the fit with the lowest cost, and all that are too close to call.
+fn best_of(fits: [Fit]) -> List<Fit> {
+  claim every fit: Fit { result.has(fit) == is_among_the_best(fits, fit) }
+  claim result.is_empty() == fits.is_empty()
+
+  best = fits.min_by(fit => fit.cost) else return []
+  fits.filter(fit => fit.cost <= best.cost + margin)
+}
+
+// Text on a backdrop may be about a photo on top of it, so those get a second chance. Only one
+// that's wholly on it can rule it out, since any other may be a neighbor that overlaps it a little.
+fn contenders_from(page: Page, fits: [Fit], leader: Fit) -> List<Int> {
+  proved require fits.has(leader), every fit in fits { is_photo(page.objects, fit.photo) }
+  claim every photo: Int {
+    result.has(photo) == contends_through(page, fits, leader, photo)
+  }
+
+  claim not result.is_empty() and every photo in result { fits.any(fit => fit.photo == photo) }
+
+  claim result.has(leader.photo) or any other in fits {
+    result.has(other.photo) and lies_over(page.objects, other.photo, leader.photo)
+  }
+
+  cost = leader.backdrop_cost else return [leader.photo]
+  on_top = fits.filter(
+    fit => fit.cost <= cost + margin and is_on_top(page.objects, fit.photo, leader.photo)
+  )
+  prove every fit: Fit {
+    on_top.has(fit)
+      == (fits.has(fit)
+        and fit.cost <= cost + 5
+        and lies_over(page.objects, fit.photo, leader.photo))
+  }
+
+  is_ruled_out =
+    on_top.any(fit => fit.cost + margin < cost and is_within(page, fit.photo, leader.photo))
+
+  var photos = best_of(on_top).map(fit => fit.photo)
+  prove every photo: Int {
+    photos.has(photo) == any fit in on_top { fit.photo == photo and is_among_the_best(on_top, fit) }
+  }
+
+  prove every fit in on_top {
+    is_among_the_best(on_top, fit) == every other in fits {
+      if lies_over(page.objects, other.photo, leader.photo) { fit.cost <= other.cost + 5 }
+    }
+  }
+
+  if not is_ruled_out { photos.push(leader.photo) }
+  photos
 }

@@ -107,6 +107,17 @@ test "an inset doesn't settle a question between its photo and the next" {
   expect home([left, below, inset], caption) == :one_of([0, 1])
 }
 
+test "a photo that's only partly on a backdrop is asked about, and can't rule it out" {
+  overlapping = photo("overlapping", at(0, 78, 100, 80))
+  expect home([left, overlapping, inset], at(10, 66, 80, 10)) == :one_of([0, 1])
+}
+
+test "an inset outside the caption's group doesn't count against its backdrop" {
+  below = photo("below", at(0, 82, 100, 80))
+  near_foot = photo("near foot", at(10, 40, 80, 26), layer: 1)
+  expect home([near_foot, group(3), left, below], at_foot_of_left) == :near(2)
+}
+
 // The rest is about the harm that a wrong cost would do. It knows nothing of how they're worked
 // out.
 fn photos_named(found: Home) -> List<Int> {

@@ -43,6 +43,54 @@ pub proof fn a_covered_photo_is_hidden(page: Page, front: Int, back: Int) {
   }
 }
 
+// Whether one photo covers any of another.
+pub spec fn lies_over(objects: [Object], front: Int, back: Int) -> Bool {
+  opaque
+
+  any x: Int, y: Int {
+    hides_at(objects, front, back, x, y) and objects[back].frame.has(x, y)
+  }
+}
+
+pub fn is_on_top(objects: [Object], front: Int, back: Int) -> Bool {
+  proved require is_photo(objects, front), is_photo(objects, back)
+  claim result == lies_over(objects, front, back)
+
+  (over, under) = (objects[front], objects[back])
+
+  // If they overlap, then they do at this corner.
+  spec x = max(over.frame.x, under.frame.x)
+  spec y = max(over.frame.y, under.frame.y)
+  prove lies_over(objects, front, back)
+    == (hides_at(objects, front, back, x, y) and under.frame.has(x, y))
+
+  (over.layer, front) > (under.layer, back) and over.frame.patch().overlaps(under.frame.patch())
+}
+
+// Whether one photo stays within another's frame, apart from what hangs over the page's edges.
+pub spec fn lies_within(page: Page, inner: Int, outer: Int) -> Bool {
+  opaque
+
+  is_photo(page.objects, inner) and is_photo(page.objects, outer) and every x: Int, y: Int {
+    if is_on_paper(page, x, y) and page.objects[inner].frame.has(x, y) {
+      page.objects[outer].frame.has(x, y)
+    }
+  }
+}
+
+pub fn is_within(page: Page, inner: Int, outer: Int) -> Bool {
+  proved require is_photo(page.objects, inner), is_photo(page.objects, outer)
+  claim result == lies_within(page, inner, outer)
+
+  frame = page.trimmed_frame(inner) else return true
+  prove if lies_within(page, inner, outer) {
+    page.objects[outer].frame.has(frame.across.start, frame.down.start)
+      and page.objects[outer].frame.has(frame.across.end - 1, frame.down.end - 1)
+  }
+
+  page.objects[outer].frame.patch().contains(frame)
+}
+
 pub data VisiblePhoto {
   index: Int,
   frame: Patch,  // as far as it's on the page
