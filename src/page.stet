@@ -22,6 +22,9 @@ pub fn Page.trimmed_frame(self, index: Int) -> Patch? {
 
 // How many of the following objects this one holds. That's none unless it's a group.
 pub fn Object.members(self) -> Int {
+  // The claims about groups count members this way too, so a slip here would change what they say.
+  claim if @content is :group(members) { result == members } else { result == 0 }
+
   if @content is :group(members) { members } else { 0 }
 }
 

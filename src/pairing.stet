@@ -132,6 +132,13 @@ pub fn home_of(page: Page, visible: [VisiblePhoto], caption: Int) -> Home {
 }
 
 fn fits_of(page: Page, visible: [VisiblePhoto], caption: Int) -> List<Fit> {
+  // could_describe calls this too, so only this claim says that no photo is left out, and that each
+  // is measured against the whole caption.
+  claim result.size == visible.size
+  claim every at, photo in visible {
+    result[at] == Fit.of(page.objects[caption].frame.patch(), photo)
+  }
+
   claim every fit in result { visible.any(photo => photo.index == fit.photo) }
 
   patch = page.objects[caption].frame.patch()
