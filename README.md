@@ -57,6 +57,7 @@ Of the whole command (src/main.stet):
 - **5.** A page gets into the album only if both loaders read exactly that page from the file's bytes.
   They're compared on every run, and the proof is that no page gets around that.
 - The album has a page for every file that's left once repeats are dropped, in order, with its own sheet.
+  A name is only dropped if the system says that it's the same file as one that's kept.
 - **6.** The album is the only file that's written. It's only saved after a check, made on every run, has
   found no regular file at `--out`, or one that doesn't begin as a page does. Another program could
   still put a page there between the check and the save.
@@ -66,7 +67,7 @@ Of the whole command (src/main.stet):
 - The rest of the HTML: each photo's picture, in each of the four formats, the links that name a
   question's photos, and the stickers. The tests read it with an HTML tokenizer, but not in a browser.
 - The C module, and that sound pages are accepted and read correctly.
-- Finding the files that are named twice.
+- That a file that's named twice appears only once, in its first place.
 - That the album's bytes, and no others, reach the output, and that the old album is left whole if saving
   fails.
 - Size. 500 pages with 500 MB of pictures took 3 seconds and about 500 MB of memory. The time for one

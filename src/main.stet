@@ -23,8 +23,7 @@ data Options {
 Options is cli.Cli { pages as "PAGE", out as "-o --out FILE" }
 
 // The album has a chapter for each file that's named, in order. No page gets into it unless the old
-// loader read exactly the same from that file. Finding the files that are named twice is only
-// tested.
+// loader read exactly the same from that file. That every repeated name is found is only tested.
 claim before render.write_album(chapters, _) {
   any distinct_files(named) returned files {
     is_command_line(named)
@@ -57,10 +56,34 @@ spec fn loaders_agree(file: cli.File, page: Page) -> Bool {
 
 fn complain(message: Str) { Log.line("caption-rescue: {system.unquoted_line(message)}") }
 
+spec fn has_file_at(files: [cli.File], device: Int, inode: Int) -> Bool {
+  any io.stat(asked) returned found {
+    found is some(stat)
+      and stat.device == device
+      and stat.inode == inode
+      and any file in files { asked == file.path() }
+  }
+}
+
+// Whether it's one of these files, by its name or by what the system said of it.
+spec fn is_among(files: [cli.File], file: cli.File) -> Bool {
+  (any other in files { identical(other, file) }) or any io.stat(asked) returned found {
+    asked == file.path() and found is some(stat) and has_file_at(files, stat.device, stat.inode)
+  }
+}
+
 // Leaves out a file that was already named, as by two wildcards, so that its text isn't repeated.
 fn distinct_files(files: [cli.File]) -> List<cli.File> {
+  // No page is lost: a name is only dropped if the system says that it's the same file as one
+  // that's kept.
+  claim every file in files { is_among(result, file) }
+
   var seen = Set<(Int, Int)>(), kept = List<cli.File>()
   for file in files {
+    invariant every device: Int, inode: Int {
+      if seen.has((device, inode)) { has_file_at(kept, device, inode) }
+    }
+
     // A file that can't be looked at is kept, and reading it then reports why.
     found = io.stat(file.path()) catch _ { none }
     if found is some(stat) {
