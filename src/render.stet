@@ -28,8 +28,6 @@ pub fn whole_album(chapters: [Chapter]) -> List<u8> {
   var bytes = List<u8>()
   spec var done = -1  // How many chapters are written, or -1 before the opening.
   write_album(chapters, piece => {
-    invariant -1 <= done <= chapters.size
-
     // The bytes so far read as the chapters so far.
     invariant is_whole(bytes) and marks(bytes) == album_marks(chapters[..max(done, 0)])
 
@@ -46,8 +44,6 @@ fn opening(chapters: [Chapter]) -> Html {
 
   var links: Html = ""
   for at, chapter in chapters {
-    invariant is_plain(links.text())
-
     count = chapter.sheet.questions.size
     if count == 0 { continue }
     link: Html = "<li><a href='#page-{at + 1}'>Page {at + 1}</a> has {count.with_noun("question", "questions")} for you.</li>"

@@ -80,6 +80,7 @@ pub proof fn marks_join(first: [u8], second: [u8]) {
   require is_whole(first), is_whole(second)
   claim is_whole(first + second) and marks(first + second) == marks(first) + marks(second)
 
+  // The first part reads the same whatever follows it, even the second part and more.
   prove every rest: Rest {
     marks(first + second + rest.bytes) == marks(first + second) + marks(rest.bytes)
   } by {
