@@ -41,8 +41,9 @@ Each page is sorted into a *sheet* (src/album.stet), and on it:
 - **3.** A photo of which nothing shows on the page has no caption, except one that's grouped with it
   alone. A question only offers it for a caption in its group.
 - **4.** A caption is with a photo only if, by the steps above, it could describe no other. If it could
-  describe several, its question offers exactly those. This covers which photos compete, the 40 mm and
-  the margin of 5. It stops at the gaps and costs, which it takes as measured.
+  describe several, its question offers exactly those. This covers which photos compete, the 40 mm,
+  the margin of 5, and that a backdrop only gives way to a photo on top of it. It stops at the gaps, the
+  costs and which photos are backdrops, which it takes as measured.
 - Every photo is listed once, and is called hidden exactly when nothing of it shows.
 
 The sheets are then written as HTML (src/render.stet, src/contents.stet):
@@ -60,10 +61,12 @@ Of the whole command (src/main.stet):
   A name is only dropped if the system says that it's the same file as one that's kept.
 - **6.** The album is the only file that's written. It's only saved after a check, made on every run, has
   found no regular file at `--out`, or one that doesn't begin as a page does. Another program could
-  still put a page there between the check and the save.
+  still put a page there while the album is being written. Nothing checks where a printed album goes, so
+  the shell's `>` or `>>` can still ruin a page.
 
 ## What's only tested
-- The gaps and costs, and what counts as a backdrop, against a slow model.
+- The gaps and costs, and what counts as a backdrop, against a slow model. Also that text written on a
+  photo only goes to that photo, or to one on top of it, unless it's grouped.
 - The rest of the HTML: each photo's picture, in each of the four formats, the links that name a
   question's photos, and the stickers. The tests read it with an HTML tokenizer, but not in a browser.
 - The C module, and that sound pages are accepted and read correctly.
@@ -71,5 +74,6 @@ Of the whole command (src/main.stet):
 - That the album's bytes, and no others, reach the output, and that the old album is left whole if saving
   fails.
 - Size. 500 pages with 500 MB of pictures took 3 seconds and about 500 MB of memory. The time for one
-  page grows with at least the square of its objects, and pages with the format's maximum of 65,535
-  took up to about 30 seconds (slow/fullest_pages.sh).
+  page grows with at least the square of its objects. Four pages with the format's maximum of 65,535
+  took up to about 50 seconds each (slow/fullest_pages.sh), but those aren't the worst. If photos cross
+  like a lattice, it grows with the cube, and 2,000 of them took 10 seconds.
