@@ -46,6 +46,60 @@ test "a photo that only sticks out beyond the page's edge is hidden, and wins no
   ]
 }
 
+// Returns each text's wording, in the page's order, with its photo's name or those in its question.
+fn pairings(objects: [Object]) -> List<(Text, List<Text>)> {
+  placements(arrange(Page { width: 305, height: 305, objects })).map(((caption, photos)) => {
+    (caption.wording, photos.map(index => name_of(objects[index])))
+  })
+}
+
+fn placements(sheet: Sheet) -> List<(Caption, List<Int>)> {
+  var found = sheet.questions.map(question => (question.caption, question.photos))
+  for caption in sheet.other_text { found.push((caption, [])) }
+  for entry in sheet.entries {
+    for caption in entry.captions { found.push((caption, [entry.photo])) }
+  }
+
+  found.sorted_by(((caption, _)) => caption.index)
+}
+
+fn name_of(object: Object) -> Text {
+  :photo(named) = object.content else panic("only a photo gets a caption")
+  named.name
+}
+
+test "text that's parked off the page is listed by itself" {
+  expect pairings([
+    photo("garden", at(260, 10, 40, 80)),
+    photo("spare", at(320, 10, 60, 50)),
+    text("Just on", at(304, 20, 10, 10)),
+    text("Just off", at(305, 40, 10, 10)),
+    text("The spare one", at(320, 62, 60, 10)),
+  ]) == [("Just on", ["garden"]), ("Just off", []), ("The spare one", [])]
+}
+
+test "text that only touches an edge is off the page, and 1 mm farther in is on it" {
+  inside = each(0, 1)
+  frame = each(
+    at(inside - 10, 50, 10, 10),
+    at(50, inside - 10, 10, 10),
+    at(305 - inside, 50, 10, 10),
+    at(50, 305 - inside, 10, 10),
+    at(305 - inside, 305 - inside, 10, 10),
+  )
+  expect pairings([photo("whole page", at(0, 0, 305, 305)), text("words", frame)])
+    == [("words", if inside == 1 { ["whole page"] } else { [] })]
+}
+
+test "text off the page stays with its group, if that has a photo" {
+  garden = photo("garden", at(260, 10, 40, 80))
+  spare = photo("spare", at(320, 10, 60, 50))
+  parked = text("parked", at(320, 62, 60, 10))
+  expect pairings([garden, group(2), spare, parked]) == [("parked", ["spare"])]
+  expect pairings([group(3), garden, spare, parked]) == [("parked", ["garden"])]
+  expect pairings([garden, spare, group(1), parked]) == [("parked", [])]
+}
+
 // The rest is a slow model of the rules in README.md. It paints the sketches onto a grid, and
 // measures by counting cells.
 type Point = (Int, Int)
@@ -163,19 +217,14 @@ fn model_photos(sketches: [Sketch], seen: Map<Int, List<Point>>, caption: Int) -
 
 test "every caption lands where the model puts it" (sketches: List<Sketch>) {
   sheet = arrange(sketched_page(sketches))
-  var found = sheet.questions.map(question => (question.caption.index, question.photos))
-  for caption in sheet.other_text { found.push((caption.index, [])) }
-  for entry in sheet.entries {
-    for caption in entry.captions { found.push((caption.index, [entry.photo])) }
-  }
-
+  found = placements(sheet).map(((caption, photos)) => (caption.index, photos))
   seen = seen_cells(sketches)
   var expected = List<(Int, List<Int>)>()
   for index, sketch in sketches {
     if sketch.kind is :text { expected.push((index, model_photos(sketches, seen, index))) }
   }
 
-  expect found.sorted() == expected
+  expect found == expected
   expect sheet.entries.size == sketches.count(sketch => sketch.kind is :photo)
   expect sheet.entries.all(entry => entry.is_hidden == not seen.has(entry.photo))
 }
