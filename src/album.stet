@@ -2,7 +2,7 @@
 // page, and each list runs from the top of the page to the bottom.
 import ./grouping { groups_allow, is_grouped, is_grouped_with_only, share_a_group }
 import ./page { Object, Page, groups_nest, is_photo, no_text_has_a_zero, photos_between }
-import ./pairing { Home, could_describe, home_of }
+import ./pairing { Home, could_describe, home_of, is_stray }
 import ./visibility { VisiblePhoto, is_hidden, visible_photos }
 
 pub data Caption { index: Int, wording: Text }
@@ -108,6 +108,13 @@ pub fn arrange(page: Page) -> Sheet {
   claim every question in result.questions {
     every photo in question.photos {
       not is_hidden(page, photo) or share_a_group(page.objects, question.caption.index, photo)
+    }
+  }
+
+  // Stray text is listed by itself, unless it's grouped with a photo.
+  claim every caption: Caption {
+    if is_on_page(page.objects, caption) and is_stray(page, caption.index) {
+      is_grouped(page.objects, caption.index) or result.other_text.has(caption)
     }
   }
 

@@ -4,7 +4,9 @@ import ./grouping {
   groups_allow, is_grouped, is_grouped_with_only, photos_grouped_with, share_a_group,
 }
 import ./page { Object, Page, groups_nest, is_photo }
-import ./visibility { VisiblePhoto, is_hidden, is_on_top, is_within, lies_over, lies_within }
+import ./visibility {
+  VisiblePhoto, is_hidden, is_on_top, is_within, lies_off_page, lies_over, lies_within,
+}
 
 // An ungrouped text that's more than this many millimeters from every photo isn't a caption.
 const reach = 40
@@ -40,6 +42,11 @@ pub spec fn could_describe(page: Page, visible: [VisiblePhoto], caption: Int, ph
   } else {
     is_a_contender(page, rivals, photo) and rivals.any(fit => fit.gap <= 40)
   }
+}
+
+// Text that's off the page is stray. Only a group can tie it to a photo.
+pub spec fn is_stray(page: Page, text: Int) -> Bool {
+  page.objects.get(text) is some(object) and lies_off_page(page, object)
 }
 
 spec fn rivals_among(objects: [Object], fits: [Fit], caption: Int) -> [Fit] {

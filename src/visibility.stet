@@ -15,6 +15,13 @@ spec fn is_on_paper(page: Page, x: Int, y: Int) -> Bool {
   0 <= x < page.width and 0 <= y < page.height
 }
 
+// Whether an object has no area on the page. It may still touch an edge.
+pub spec fn lies_off_page(page: Page, object: Object) -> Bool {
+  opaque
+
+  every x: Int, y: Int { not (is_on_paper(page, x, y) and object.frame.has(x, y)) }
+}
+
 // Whether someone who looks at this point of the page sees this photo.
 spec fn shows_at(page: Page, photo: Int, x: Int, y: Int) -> Bool {
   is_on_paper(page, x, y)
