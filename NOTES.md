@@ -1,7 +1,6 @@
 # Notes
 
 ## Open questions
-- **Is text that's wholly off the page a caption?** Here it can go to a photo that's within 40 mm.
 - **Are mats and background papers saved as photos?** Here every photo competes. So a caption just
   beneath a 6 mm mat goes to the mat, and not to the picture on it. And a paper only counts as a backdrop
   if some photo is wholly on it. The alternative is to ask whenever the winner has a photo on top.

@@ -152,6 +152,12 @@ pub fn arrange(page: Page) -> Sheet {
       }
     }
 
+    invariant every caption in captions[..at] {
+      if is_stray(page, caption.index) {
+        is_grouped(page.objects, caption.index) or sheet.other_text.has(caption)
+      }
+    }
+
     invariant guesses_nothing(page, visible, sheet)
     invariant keeps_groups_together(page.objects, sheet)
     invariant lists_each_photo(page, sheet.entries)

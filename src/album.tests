@@ -189,6 +189,8 @@ fn model_photos(sketches: [Sketch], seen: Map<Int, List<Point>>, caption: Int) -
   rivals = seen.keys().sorted().filter(index => grouped.is_empty() or grouped.has(index))
   if grouped.size == 1 or rivals.is_empty() { return grouped }
 
+  if grouped.is_empty() and cells_on_page(sketches[caption]).is_empty() { return [] }
+
   written = cells_of(sketches[caption])
   if grouped.is_empty() and seen.all((_, cells) => model_gap(written, cells) > 40) { return [] }
 

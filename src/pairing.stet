@@ -5,7 +5,7 @@ import ./grouping {
 }
 import ./page { Object, Page, groups_nest, is_photo }
 import ./visibility {
-  VisiblePhoto, is_hidden, is_on_top, is_within, lies_off_page, lies_over, lies_within,
+  VisiblePhoto, is_hidden, is_off_page, is_on_top, is_within, lies_off_page, lies_over, lies_within,
 }
 
 // An ungrouped text that's more than this many millimeters from every photo isn't a caption.
@@ -40,12 +40,16 @@ pub spec fn could_describe(page: Page, visible: [VisiblePhoto], caption: Int, ph
   if is_grouped(objects, caption) {
     is_a_contender(page, rivals, photo) or rivals.is_empty()
   } else {
-    is_a_contender(page, rivals, photo) and rivals.any(fit => fit.gap <= 40)
+    not is_stray(page, caption)
+      and is_a_contender(page, rivals, photo)
+      and rivals.any(fit => fit.gap <= 40)
   }
 }
 
 // Text that's off the page is stray. Only a group can tie it to a photo.
 pub spec fn is_stray(page: Page, text: Int) -> Bool {
+  opaque
+
   page.objects.get(text) is some(object) and lies_off_page(page, object)
 }
 
@@ -115,9 +119,11 @@ pub fn home_of(page: Page, visible: [VisiblePhoto], caption: Int) -> Home {
   }
 
   claim if result is :no_photo { not is_grouped(page.objects, caption) }
+  claim if is_stray(page, caption) and not is_grouped(page.objects, caption) { result is :no_photo }
 
   grouped = photos_grouped_with(page.objects, caption)
   if grouped is [only] { return :grouped_with(only) }
+  if grouped.is_empty() and is_off_page(page, caption) { return :no_photo }
 
   fits = fits_of(page, visible, caption)
   prove every fit in fits {

@@ -22,6 +22,16 @@ pub spec fn lies_off_page(page: Page, object: Object) -> Bool {
   every x: Int, y: Int { not (is_on_paper(page, x, y) and object.frame.has(x, y)) }
 }
 
+pub fn is_off_page(page: Page, index: Int) -> Bool {
+  proved require 0 <= index < page.objects.size
+  claim result == lies_off_page(page, page.objects[index])
+
+  frame = page.trimmed_frame(index) else return true
+  prove is_on_paper(page, frame.across.start, frame.down.start)
+    and page.objects[index].frame.has(frame.across.start, frame.down.start)
+  false
+}
+
 // Whether someone who looks at this point of the page sees this photo.
 spec fn shows_at(page: Page, photo: Int, x: Int, y: Int) -> Bool {
   is_on_paper(page, x, y)
