@@ -100,6 +100,35 @@ test "text off the page stays with its group, if that has a photo" {
   expect pairings([garden, spare, group(1), parked]) == [("parked", [])]
 }
 
+const pier = photo("pier", at(10, 10, 60, 40))
+const beach = photo("beach", at(10, 70, 60, 40))
+const between = at(10, 55, 60, 10)
+
+test "blank text is listed by itself, unchanged" {
+  wording = each("", " ", "\t", "\r", "\n", " \t\r\n ")
+  frame = each(between, pier.frame)
+  expect pairings([pier, beach, text(wording, frame)]) == [(wording, [])]
+}
+
+test "text with any other character isn't blank, even if that can't be seen" {
+  wording = each(" . ", "\u{b}", "\u{c}", "\u{a0}", "\u{200b}", "\u{3000}")
+  expect pairings([pier, beach, text(wording, between)]) == [(wording, ["pier", "beach"])]
+}
+
+test "blank text stays with its group, if that has a photo" {
+  expect pairings([
+    pier,
+    text("", at(10, 55, 30, 10)),
+    text(" \n", at(40, 55, 30, 10)),
+    group(3),
+    beach,
+    text("", at(10, 112, 60, 10)),
+    text("Low tide", at(320, 70, 60, 10)),
+  ]) == [("", []), (" \n", []), ("", ["beach"]), ("Low tide", ["beach"])]
+  expect pairings([group(3), pier, beach, text("", between)]) == [("", ["pier", "beach"])]
+  expect pairings([pier, beach, group(1), text("", between)]) == [("", [])]
+}
+
 // The rest is a slow model of the rules in README.md. It paints the sketches onto a grid, and
 // measures by counting cells.
 type Point = (Int, Int)
