@@ -46,11 +46,14 @@ pub spec fn could_describe(page: Page, visible: [VisiblePhoto], caption: Int, ph
   }
 }
 
-// Text that's off the page is stray. Only a group can tie it to a photo.
+// Text that's off the page or blank is stray. Only a group can tie it to a photo.
 pub spec fn is_stray(page: Page, text: Int) -> Bool {
   opaque
 
-  page.objects.get(text) is some(object) and lies_off_page(page, object)
+  object = page.objects.get(text) else return false
+  lies_off_page(page, object)
+    or (object.content is :text(wording)
+      and every byte in wording.bytes { byte is ' ' | '\t' | '\r' | '\n' })
 }
 
 spec fn rivals_among(objects: [Object], fits: [Fit], caption: Int) -> [Fit] {
