@@ -4,11 +4,10 @@
 - **Are mats and background papers saved as photos?** Here every photo competes. So a caption just
   beneath a 6 mm mat goes to the mat, and not to the picture on it. And a paper only counts as a backdrop
   if some photo is wholly on it. The alternative is to ask whenever the winner has a photo on top.
-- **Is an empty text box a piece of text?** Here it is, so it can raise a question with no words in it.
-  The alternative is to leave it out.
 
 ## Rules that must always hold
-1. Every piece of text appears exactly once in the album, with its wording unchanged.
+1. Every piece of text, even blank or off the page, appears exactly once in the album, with its wording
+   unchanged.
 2. A caption grouped with a single photo always stays with that photo.
 3. A photo completely hidden behind another never wins a caption merely by being near it.
 4. If a caption could describe either of two pictures, I'm asked, and nothing is guessed.

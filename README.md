@@ -21,7 +21,8 @@ Whatever part of a photo hangs over the page's edge is left out of all that's me
 1. **Grouping.** A caption that's grouped with one photo goes to it. If it's grouped with several, only
    those compete, at any distance.
 2. **Reach.** Other text that's more than 40 mm from every photo that can be seen is listed by itself.
-   So is any that has no area on the page, even if it touches the edge.
+   So is any that has no area on the page, even if it touches the edge, and any that's blank: empty, or
+   only spaces, tabs, carriage returns and line feeds.
 3. **Position.** Each photo that can be seen gets a cost, measured on its visible part: the gap in
    millimeters (across plus down), up to 20 more for not lining up with the caption, and up to 20 more
    for the share of the caption that isn't on it. The lowest cost wins.
@@ -45,7 +46,7 @@ Each page is sorted into a *sheet* (src/album.stet), and on it:
   describe several, its question offers exactly those. This covers which photos compete, the 40 mm,
   the margin of 5, and that a backdrop only gives way to a photo on top of it. It stops at the gaps, the
   costs and which photos are backdrops, which it takes as measured.
-- Text that has no area on the page is listed by itself, unless it's grouped with a photo.
+- Text that's blank or has no area on the page is listed by itself, unless it's grouped with a photo.
 - Every photo is listed once, and is called hidden exactly when nothing of it shows.
 
 The sheets are then written as HTML (src/render.stet, src/contents.stet):

@@ -218,6 +218,7 @@ fn model_photos(sketches: [Sketch], seen: Map<Int, List<Point>>, caption: Int) -
   rivals = seen.keys().sorted().filter(index => grouped.is_empty() or grouped.has(index))
   if grouped.size == 1 or rivals.is_empty() { return grouped }
 
+  if grouped.is_empty() and sketches[caption].kind is :blank_text { return [] }
   if grouped.is_empty() and cells_on_page(sketches[caption]).is_empty() { return [] }
 
   written = cells_of(sketches[caption])
@@ -252,7 +253,9 @@ test "every caption lands where the model puts it" (sketches: List<Sketch>) {
   seen = seen_cells(sketches)
   var expected = List<(Int, List<Int>)>()
   for index, sketch in sketches {
-    if sketch.kind is :text { expected.push((index, model_photos(sketches, seen, index))) }
+    if sketch.kind is :text | :blank_text {
+      expected.push((index, model_photos(sketches, seen, index)))
+    }
   }
 
   expect found == expected

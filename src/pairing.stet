@@ -14,6 +14,9 @@ const reach = 40
 // Two costs that are this close are too close to call.
 const margin = 5
 
+// Blank text has only these. Str.is_blank would count other kinds of space too.
+const blanks = ascii_set(" \t\r\n")
+
 pub type Home =
   | grouped_with(photo: Int)
   | near(photo: Int)
@@ -126,7 +129,7 @@ pub fn home_of(page: Page, visible: [VisiblePhoto], caption: Int) -> Home {
 
   grouped = photos_grouped_with(page.objects, caption)
   if grouped is [only] { return :grouped_with(only) }
-  if grouped.is_empty() and is_off_page(page, caption) { return :no_photo }
+  if grouped.is_empty() and needs_a_group(page, caption) { return :no_photo }
 
   fits = fits_of(page, visible, caption)
   prove every fit in fits {
@@ -145,6 +148,15 @@ pub fn home_of(page: Page, visible: [VisiblePhoto], caption: Int) -> Home {
   // A group's photos are consecutive, so that range has just the ones that it allows.
   prove within_group == rivals_among(page.objects, fits, caption)
   if within_group.is_empty() { :one_of(grouped) } else { choose(page, within_group) }
+}
+
+fn needs_a_group(page: Page, text: Int) -> Bool {
+  proved require 0 <= text < page.objects.size
+  claim result == is_stray(page, text)
+
+  is_off_page(page, text)
+    or (page.objects[text].content is :text(wording)
+      and wording.bytes.all(byte => blanks.has(byte)))
 }
 
 fn fits_of(page: Page, visible: [VisiblePhoto], caption: Int) -> List<Fit> {

@@ -52,16 +52,17 @@ pub fn is_on_sketched_page(x: Int, y: Int) -> Bool { 0 <= x < columns and 0 <= y
 pub type Cell = Int where -2 <= it <= 12
 pub type Cells = Int where 1 <= it <= 8
 pub type Few = Int where 0 <= it <= 5
-pub type SketchKind = photo | text | sticker | group(members: Few)
+pub type SketchKind = photo | text | blank_text | sticker | group(members: Few)
 pub data Sketch { kind: SketchKind, x: Cell, y: Cell, width: Cells, height: Cells, layer: Few }
 
-// Each object is named for its index, and each group is cut to fit in the groups around it.
+// Names and wordings come from the index, and each group is cut to fit in the groups around it.
 pub fn sketched_page(sketches: [Sketch]) -> Page {
   var objects = List<Object>(), group_ends: List<Int> = [sketches.size]
   for index, sketch in sketches {
     content: Content = match sketch.kind {
       :photo => :photo(Photo { name: "photo{index}", picture: [] })
       :text => :text("text{index}")
+      :blank_text => :text(" \t\r\n".first_bytes(index))
       :sticker => :sticker("sticker{index}")
       :group(members) => {
         var end = index + 1 + members
