@@ -1,6 +1,7 @@
 // Sorts a page's photos and text into a sheet of the album. Objects are named by their index on the
 // page, and each list runs from the top of the page to the bottom.
 import ./grouping { groups_allow, is_grouped, is_grouped_with_only, share_a_group }
+import ./mats { is_mat_for }
 import ./page { Object, Page, groups_nest, is_photo, no_text_has_a_zero, photos_between }
 import ./pairing { Home, could_describe, home_of, is_stray }
 import ./visibility { VisiblePhoto, is_hidden, visible_photos }
@@ -72,6 +73,16 @@ spec fn keeps_groups_together(objects: [Object], sheet: Sheet) -> Bool {
     and (every caption in sheet.other_text { not is_grouped(objects, caption.index) })
 }
 
+// A mat never keeps a caption, or is offered for one, when a picture that it frames may have it.
+spec fn passes_over_mats(page: Page, sheet: Sheet) -> Bool {
+  (every entry in sheet.entries {
+    every caption in entry.captions { not is_mat_for(page, caption.index, entry.photo) }
+  })
+    and (every question in sheet.questions {
+      every photo in question.photos { not is_mat_for(page, question.caption.index, photo) }
+    })
+}
+
 // Every photo has one entry, which says rightly whether it's hidden, and nothing else has one.
 spec fn lists_each_photo(page: Page, entries: [Entry]) -> Bool {
   (every photo: Int {
@@ -120,6 +131,7 @@ pub fn arrange(page: Page) -> Sheet {
 
   claim guesses_nothing(page, visible_photos(page), result)
   claim keeps_groups_together(page.objects, result)
+  claim passes_over_mats(page, result)
   claim lists_each_photo(page, result.entries)
 
   visible = visible_photos(page)

@@ -1,5 +1,5 @@
 import ./test_pages {
-  Sketch, at, grid_mm, group, is_on_sketched_page, page_of, photo, sketched_page, text,
+  Cell, Cells, Sketch, at, grid_mm, group, is_on_sketched_page, page_of, photo, sketched_page, text,
 }
 
 test "an empty page makes an empty sheet" {
@@ -340,10 +340,24 @@ fn model_photos(sketches: [Sketch], seen: Map<Int, List<Point>>, caption: Int) -
     }
   }
 
-  photos.keys().sorted()
+  Set.of(photos.keys().flat_map(chosen => model_pictures(sketches, rivals, chosen))).keys().sorted()
 }
 
-test "every caption lands where the model puts it" (sketches: List<Sketch>) {
+// No cell of a mat is more than 15 mm, across or down, from some cell of its picture.
+fn model_frames(sketches: [Sketch], back: Int, front: Int) -> Bool {
+  picture = cells_on_page(sketches[front])
+  is_wholly_on(sketches, front, back)
+    and cells_on_page(sketches[back])
+      .all(a => picture.any(b => grid_mm * max((a.0 - b.0).abs(), (a.1 - b.1).abs()) <= 15))
+}
+
+fn model_pictures(sketches: [Sketch], rivals: [Int], chosen: Int) -> List<Int> {
+  framed = rivals.filter(other => model_frames(sketches, chosen, other))
+  if framed.is_empty() { return [chosen] }
+  framed.flat_map(other => model_pictures(sketches, rivals, other))
+}
+
+fn expect_as_modeled(sketches: [Sketch]) {
   sheet = arrange(sketched_page(sketches))
   found = placements(sheet).map(((caption, photos)) => (caption.index, photos))
   seen = seen_cells(sketches)
@@ -357,4 +371,36 @@ test "every caption lands where the model puts it" (sketches: List<Sketch>) {
   expect found == expected
   expect sheet.entries.size == sketches.count(sketch => sketch.kind is :photo)
   expect sheet.entries.all(entry => entry.is_hidden == not seen.has(entry.photo))
+}
+
+test "every caption lands where the model puts it" (sketches: List<Sketch>) {
+  expect_as_modeled(sketches)
+}
+
+// Photos seldom frame each other by chance, so these are cut to fit. Three cells are too wide.
+type Border = Int where 0 <= it <= 3
+data Inset { left: Border, top: Border, right: Border, bottom: Border, is_on_last: Bool }
+type Insets = List<Inset> where it.size <= 3
+
+// Returns the photo at the bottom, and one for each inset, which is on that or on the one before.
+fn stack(bottom: Sketch, insets: [Inset]) -> List<Sketch> {
+  var photos: List<Sketch> = [bottom]
+  for inset in insets {
+    under = if inset.is_on_last { photos[photos.size - 1] } else { bottom }
+    width = Cells.of(under.width - inset.left - inset.right) else continue
+    height = Cells.of(under.height - inset.top - inset.bottom) else continue
+    x = Cell.of(under.x + inset.left) else continue
+    y = Cell.of(under.y + inset.top) else continue
+    photos.push(Sketch { ..under, x, y, width, height })
+  }
+
+  photos
+}
+
+test "on pages full of mats, every caption lands where the model puts it" (
+  parts: List<(Sketch, Insets)>,
+) {
+  expect_as_modeled(parts.flat_map(((sketch, insets)) => {
+    stack(sketch, if sketch.kind is :photo { insets } else { [] })
+  }))
 }
