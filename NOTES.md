@@ -1,10 +1,5 @@
 # Notes
 
-## Open questions
-- **Are mats and background papers saved as photos?** Here every photo competes. So a caption just
-  beneath a 6 mm mat goes to the mat, and not to the picture on it. And a paper only counts as a backdrop
-  if some photo is wholly on it. The alternative is to ask whenever the winner has a photo on top.
-
 ## Rules that must always hold
 1. Every piece of text, even blank or off the page, appears exactly once in the album, with its wording
    unchanged.
@@ -14,6 +9,7 @@
 5. No page gets into the album unless the old loader agrees about where every object is.
 6. My scrapbook pages are never overwritten. That has two limits, which README.md warns of: the shell
    can send a printed album over a page, and a page can arrive at `--out` during a save.
+7. A mat never keeps a caption, or is offered for one, when a picture that it frames may have it.
 
 ## Other rules
 - If any page is missing, damaged or read differently by the two loaders, each such page is named and

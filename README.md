@@ -31,6 +31,17 @@ Whatever part of a photo hangs over the page's edge is left out of all that's me
    that the text is on, it's compared again with just the photos on top of it, and this time the text
    counts as 10 mm off it. So a caption just beneath a smaller photo still goes to that one. A photo
    that's only partly on the backdrop can join it in a question, but can't rule it out.
+6. **Mats.** A photo *frames* another if that one can be seen, lies wholly on it, and leaves a border of
+   0 to 15 mm on each side. A photo that frames another is a mat. If the steps above pick a mat, the
+   photos that it frames take its place, and so on through a double mat. If one photo is left, it gets
+   the caption, and otherwise the question offers each once. For a grouped caption, only photos in its
+   group count as framed. Mats are still listed as photos.
+
+A page doesn't say what's a mat, so step 6 has a limit: it only goes by borders. A real photo counts as
+a mat if one on top of it comes within 15 mm of all four edges, and then loses its caption to that one.
+A real mat doesn't count if its picture sticks out or any border is wider, as one usually is when two
+pictures lie side by side, so it can keep the caption. In both cases, a caption that's grouped with just
+the right photo stays there.
 
 ## What's proved
 The numbers are those of the rules in NOTES.md. The proofs are about the album that a run writes. They
@@ -43,9 +54,11 @@ Each page is sorted into a *sheet* (src/album.stet), and on it:
 - **3.** A photo of which nothing shows on the page has no caption, except one that's grouped with it
   alone. A question only offers it for a caption in its group.
 - **4.** A caption is with a photo only if, by the steps above, it could describe no other. If it could
-  describe several, its question offers exactly those. This covers which photos compete, the 40 mm,
-  the margin of 5, and that a backdrop only gives way to a photo on top of it. It stops at the gaps, the
-  costs and which photos are backdrops, which it takes as measured.
+  describe several, its question offers exactly those, once each. This covers which photos compete, the
+  40 mm, the margin of 5, that in step 5 a backdrop only gives way to a photo on top of it, and all of
+  step 6. It stops at the gaps, the costs and which photos are backdrops, which it takes as measured.
+- **7.** A mat never keeps a caption, or is offered for one, unless the caption is grouped with it and
+  with none of the pictures that it frames.
 - Text that's blank or has no area on the page is listed by itself, unless it's grouped with a photo.
 - Every photo is listed once, and is called hidden exactly when nothing of it shows.
 
@@ -68,8 +81,8 @@ Of the whole command (src/main.stet):
   the shell's `>` or `>>` can still ruin a page.
 
 ## What's only tested
-- The gaps and costs, and what counts as a backdrop, against a slow model. Also that text written on a
-  photo only goes to that photo, or to one on top of it, unless it's grouped.
+- The gaps and costs, and what counts as a backdrop, against a slow model. Also that for text written on
+  a photo, steps 1 to 5 only pick that photo, or one on top of it, unless the text is grouped.
 - The rest of the HTML: each photo's picture, in each of the four formats, the links that name a
   question's photos, and the stickers. The tests read it with an HTML tokenizer, but not in a browser.
 - The C module, and that sound pages are accepted and read correctly.
@@ -78,5 +91,6 @@ Of the whole command (src/main.stet):
   fails.
 - Size. 500 pages with 500 MB of pictures took 3 seconds and about 500 MB of memory. The time for one
   page grows with at least the square of its objects. Four pages with the format's maximum of 65,535
-  took up to about 50 seconds each (slow/fullest_pages.sh), but those aren't the worst. If photos cross
-  like a lattice, it grows with the cube, and 2,000 of them took 10 seconds.
+  took up to about 70 seconds each, and a fifth, which is one mat 32,767 layers deep, took 4 minutes
+  (slow/fullest_pages.sh). Those aren't the worst. If photos cross like a lattice, it grows with the
+  cube, and 2,000 of them took 10 seconds.

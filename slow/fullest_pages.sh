@@ -16,3 +16,4 @@ expect_captions rows 32767
 expect_captions pile 32767
 expect_captions nested 21845
 expect_captions backdrop 32767
+expect_captions mats 32767

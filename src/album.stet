@@ -1,7 +1,7 @@
 // Sorts a page's photos and text into a sheet of the album. Objects are named by their index on the
 // page, and each list runs from the top of the page to the bottom.
 import ./grouping { groups_allow, is_grouped, is_grouped_with_only, share_a_group }
-import ./mats { is_mat_for }
+import ./mats { Mats, is_mat_for }
 import ./page { Object, Page, groups_nest, is_photo, no_text_has_a_zero, photos_between }
 import ./pairing { Home, could_describe, home_of, is_stray }
 import ./visibility { VisiblePhoto, is_hidden, visible_photos }
@@ -42,7 +42,7 @@ pub spec fn appearances(sheet: Sheet, caption: Caption) -> Int {
 }
 
 // A caption is with a photo only if it could describe no other. A question offers all the photos
-// that its caption could describe, and text is by itself only if there are none.
+// that its caption could describe, once each, and text is by itself only if there are none.
 spec fn guesses_nothing(page: Page, visible: [VisiblePhoto], sheet: Sheet) -> Bool {
   (every entry in sheet.entries {
     every caption in entry.captions {
@@ -54,6 +54,7 @@ spec fn guesses_nothing(page: Page, visible: [VisiblePhoto], sheet: Sheet) -> Bo
     and (every question in sheet.questions {
       question.photos.size >= 2 and every photo: Int {
         could_describe(page, visible, question.caption.index, photo) == question.photos.has(photo)
+          and question.photos.count_of(photo) <= 1
       }
     })
     and (every caption in sheet.other_text {
@@ -135,6 +136,7 @@ pub fn arrange(page: Page) -> Sheet {
   claim lists_each_photo(page, result.entries)
 
   visible = visible_photos(page)
+  mats = Mats.of(page, visible)
   captions = captions_of(page.objects)
   var sheet = Sheet { entries: blank_entries(page.objects, visible), questions: [], other_text: [] }
   for at, next in captions {
@@ -172,9 +174,10 @@ pub fn arrange(page: Page) -> Sheet {
 
     invariant guesses_nothing(page, visible, sheet)
     invariant keeps_groups_together(page.objects, sheet)
+    invariant passes_over_mats(page, sheet)
     invariant lists_each_photo(page, sheet.entries)
 
-    sheet.place(next, home_of(page, visible, next.index))
+    sheet.place(next, home_of(page, visible, mats, next.index))
   }
 
   sheet
@@ -218,6 +221,10 @@ fn captions_of(objects: [Object]) -> List<Caption> {
 }
 
 fn blank_entries(objects: [Object], visible: [VisiblePhoto]) -> List<Entry> {
+  claim every photo: Int {
+    result.count(entry => entry.photo == photo) == Int(is_photo(objects, photo))
+  }
+
   seen = Set.of(visible.map(photo => photo.index))
   photos_between(objects, 0, objects.size)
     .sorted_by(photo => reading_order(objects[photo]))

@@ -29,6 +29,19 @@ pub spec fn groups_allow(objects: [Object], caption: Int, photo: Int) -> Bool {
   }
 }
 
+// Whether these are the photos that the caption is grouped with.
+pub spec fn is_group_of(objects: [Object], caption: Int, grouped: [Int]) -> Bool {
+  grouped.is_empty() == (not is_grouped(objects, caption))
+    and (every photo: Int {
+      grouped.has(photo) == (is_grouped(objects, caption) and groups_allow(objects, caption, photo))
+    })
+    and every photo: Int {
+      groups_allow(objects, caption, photo)
+        == (is_photo(objects, photo)
+          and (grouped.is_empty() or grouped[0] <= photo <= grouped[grouped.size - 1]))
+    }
+}
+
 // Returns the photos of the innermost group around the caption that has any.
 pub fn photos_grouped_with(objects: [Object], caption: Int) -> List<Int> {
   proved require groups_nest(objects), 0 <= caption < objects.size
@@ -41,24 +54,21 @@ pub fn photos_grouped_with(objects: [Object], caption: Int) -> List<Int> {
     (result == [photo]) == is_grouped_with_only(objects, caption, photo)
   }
 
-  claim result.is_empty() == not is_grouped(objects, caption)
-  claim every photo: Int {
-    result.has(photo) == (is_grouped(objects, caption) and groups_allow(objects, caption, photo))
-  }
+  claim is_group_of(objects, caption, result)
 
-  // They're in order, and no other photo comes between them.
+  // They're in order.
   claim every later in 0..result.size {
     every earlier in 0..later { result[earlier] < result[later] }
   }
 
-  claim every photo: Int {
-    groups_allow(objects, caption, photo)
-      == (is_photo(objects, photo)
-        and (result.is_empty() or result[0] <= photo <= result[result.size - 1]))
-  }
-
   group = innermost_group_with_a_photo(objects, caption) else return []
   photos_between(objects, group + 1, group + 1 + objects[group].members())
+}
+
+// Whether a caption that's grouped with these photos may go to this one. A group's photos are
+// consecutive, so their range has just the ones that it allows.
+pub fn is_allowed(grouped: [Int], photo: Int) -> Bool {
+  grouped.is_empty() or grouped[0] <= photo <= grouped[grouped.size - 1]
 }
 
 fn innermost_group_with_a_photo(objects: [Object], caption: Int) -> Int? {

@@ -59,6 +59,7 @@ pub fn photos_between(objects: [Object], start: Int, end: Int) -> List<Int> {
     result.has(index) == (start <= index < end and is_photo(objects, index))
   }
 
+  claim every index: Int { result.count_of(index) <= 1 }
   claim every later in 0..result.size {
     every earlier in 0..later { result[earlier] < result[later] }
   }

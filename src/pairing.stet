@@ -1,8 +1,10 @@
 // Decides where each caption belongs. Objects are named by their index on the page.
 import ./fit { Fit }
 import ./grouping {
-  groups_allow, is_grouped, is_grouped_with_only, photos_grouped_with, share_a_group,
+  groups_allow, is_allowed, is_group_of, is_grouped, is_grouped_with_only, photos_grouped_with,
+  share_a_group,
 }
+import ./mats { Mats, is_mat_for, passes_to }
 import ./page { Object, Page, groups_nest, is_photo }
 import ./visibility {
   VisiblePhoto, is_hidden, is_off_page, is_on_top, is_within, lies_off_page, lies_over, lies_within,
@@ -31,9 +33,18 @@ pub spec fn Home.names(self, photo: Int) -> Bool {
   }
 }
 
-// Whether the caption could describe this photo, by the steps in README.md. The gaps and costs are
-// whatever Fit.of measures. The reach and the margin are written out, to catch a slip in either.
+// Whether the caption could describe this photo, by the steps in README.md.
 pub spec fn could_describe(page: Page, visible: [VisiblePhoto], caption: Int, photo: Int) -> Bool {
+  opaque
+
+  any first: Int {
+    is_picked(page, visible, caption, first) and passes_to(page, caption, first, photo)
+  }
+}
+
+// Whether the steps before the one for mats pick this photo. The gaps and costs are whatever Fit.of
+// measures. The reach and the margin are written out, to catch a slip in either.
+spec fn is_picked(page: Page, visible: [VisiblePhoto], caption: Int, photo: Int) -> Bool {
   opaque
   objects = page.objects
   if not 0 <= caption < objects.size or not groups_allow(objects, caption, photo) { return false }
@@ -96,8 +107,8 @@ spec fn contends_through(page: Page, fits: [Fit], leader: Fit, photo: Int) -> Bo
     }
 }
 
-pub fn home_of(page: Page, visible: [VisiblePhoto], caption: Int) -> Home {
-  proved require groups_nest(page.objects), 0 <= caption < page.objects.size
+pub fn home_of(page: Page, visible: [VisiblePhoto], mats: Mats, caption: Int) -> Home {
+  proved require groups_nest(page.objects), 0 <= caption < page.objects.size, mats.are_of(page)
   proved require every photo in visible { not is_hidden(page, photo.index) }
 
   claim every photo: Int {
@@ -118,6 +129,13 @@ pub fn home_of(page: Page, visible: [VisiblePhoto], caption: Int) -> Home {
   }
 
   claim if result is :one_of(photos) { photos.size >= 2 }
+  claim if result is :one_of(photos) {
+    every photo: Int { photos.count_of(photo) <= 1 }
+  }
+
+  claim every photo: Int {
+    if result.names(photo) { not is_mat_for(page, caption, photo) }
+  }
 
   // A grouped caption stays within its group.
   claim every photo: Int {
@@ -129,7 +147,48 @@ pub fn home_of(page: Page, visible: [VisiblePhoto], caption: Int) -> Home {
 
   grouped = photos_grouped_with(page.objects, caption)
   if grouped is [only] { return :grouped_with(only) }
-  if grouped.is_empty() and needs_a_group(page, caption) { return :no_photo }
+
+  picked = pick(page, visible, caption, grouped)
+  var photos = mats.replace(page, caption, grouped, picked)
+  prove every photo: Int {
+    photos.has(photo) == could_describe(page, visible, caption, photo)
+  }
+
+  prove every photo in photos {
+    if is_hidden(page, photo) { picked == grouped and grouped.has(photo) }
+  }
+
+  prove every photo in photos {
+    if is_hidden(page, photo) { photos.size >= 2 }
+  } by {
+    spec other = if picked[0] == photo { picked[1] } else { picked[0] }
+    prove other != photo and picked.has(other)
+    prove any last in photos { passes_to(page, caption, other, last) and last != photo }
+  }
+
+  photos.sort()
+  match photos {
+    [] => :no_photo
+    [only] => :near(only)
+    else => :one_of(photos)
+  }
+}
+
+// Returns the photos that the caption could describe, if a mat were like any other photo.
+fn pick(page: Page, visible: [VisiblePhoto], caption: Int, grouped: [Int]) -> List<Int> {
+  proved require groups_nest(page.objects), 0 <= caption < page.objects.size
+  proved require every photo in visible { not is_hidden(page, photo.index) }
+  proved require is_group_of(page.objects, caption, grouped)
+
+  claim every photo: Int {
+    result.has(photo) == is_picked(page, visible, caption, photo)
+  }
+
+  claim every photo in result { groups_allow(page.objects, caption, photo) }
+  claim result == grouped or every photo in result { not is_hidden(page, photo) }
+  claim if result.is_empty() { grouped.is_empty() }
+
+  if grouped.is_empty() and needs_a_group(page, caption) { return [] }
 
   fits = fits_of(page, visible, caption)
   prove every fit in fits {
@@ -138,16 +197,22 @@ pub fn home_of(page: Page, visible: [VisiblePhoto], caption: Int) -> Home {
 
   if grouped.is_empty() {
     prove fits == rivals_among(page.objects, fits, caption)
-    return if fits.any(fit => fit.gap <= reach) { choose(page, fits) } else { :no_photo }
+    return if fits.any(fit => fit.gap <= reach) { choose(page, fits) } else { [] }
   }
 
   // A caption stays within its group at any distance. If all of the group's photos are hidden,
   // position can't choose among them.
-  within_group = fits.filter(fit => grouped[0] <= fit.photo <= grouped[grouped.size - 1])
-
-  // A group's photos are consecutive, so that range has just the ones that it allows.
+  within_group = fits.filter(fit => is_allowed(grouped, fit.photo))
   prove within_group == rivals_among(page.objects, fits, caption)
-  if within_group.is_empty() { :one_of(grouped) } else { choose(page, within_group) }
+  if within_group.is_empty() { return grouped }
+
+  photos = choose(page, within_group)
+  prove groups_allow(page.objects, caption, photos[0])
+  prove every photo: Int {
+    if is_grouped_with_only(page.objects, caption, photo) { photos[0] == photo }
+  }
+
+  photos
 }
 
 fn needs_a_group(page: Page, text: Int) -> Bool {
@@ -173,21 +238,16 @@ fn fits_of(page: Page, visible: [VisiblePhoto], caption: Int) -> List<Fit> {
   visible.map(photo => Fit.of(patch, photo))
 }
 
-fn choose(page: Page, fits: [Fit]) -> Home {
+fn choose(page: Page, fits: [Fit]) -> List<Int> {
   proved require not fits.is_empty(), every fit in fits { is_photo(page.objects, fit.photo) }
 
   // A photo wins only if no other comes close. Otherwise, the question offers all that do.
-  claim every photo: Int { result.names(photo) == is_a_contender(page, fits, photo) }
-  claim match result {
-    :near(photo) => fits.any(fit => fit.photo == photo)
-    :one_of(photos) => photos.size >= 2
-      and every photo in photos { fits.any(fit => fit.photo == photo) }
-    :grouped_with(_) | :no_photo => false
-  }
+  claim every photo: Int { result.has(photo) == is_a_contender(page, fits, photo) }
+  claim not result.is_empty() and every photo in result { fits.any(fit => fit.photo == photo) }
 
   // Whatever backdrops there are, a caption only passes from one of the best photos to one on top.
   claim every photo: Int {
-    if result.names(photo) {
+    if result.has(photo) {
       any fit in fits {
         is_among_the_best(fits, fit)
           and (fit.photo == photo or lies_over(page.objects, photo, fit.photo))
@@ -196,9 +256,9 @@ fn choose(page: Page, fits: [Fit]) -> Home {
   }
 
   claim every fit in fits {
-    if is_among_the_best(fits, fit) and not result.names(fit.photo) {
+    if is_among_the_best(fits, fit) and not result.has(fit.photo) {
       any other in fits {
-        result.names(other.photo) and lies_over(page.objects, other.photo, fit.photo)
+        result.has(other.photo) and lies_over(page.objects, other.photo, fit.photo)
       }
     }
   }
@@ -223,9 +283,7 @@ fn choose(page: Page, fits: [Fit]) -> Home {
   }
 
   prove every photo: Int { contenders.has(photo) == is_a_contender(page, fits, photo) }
-  contenders.sort()
-  contenders.dedup()
-  if contenders is [only] { :near(only) } else { :one_of(contenders) }
+  contenders
 }
 
 // Returns the fit with the lowest cost, and all that are too close to call.

@@ -10,7 +10,8 @@ const under_right = at(130, 83, 80, 10)
 // Adds a caption after the other objects, and finds its home.
 fn home(others: [Object], caption: Rect) -> Home {
   page = Page { width: 2000, height: 300, objects: others + [text("caption", caption)] }
-  home_of(page, visible_photos(page), others.size)
+  visible = visible_photos(page)
+  home_of(page, visible, Mats.of(page, visible), others.size)
 }
 
 test "a caption goes to the photo that it's under" {
@@ -119,13 +120,9 @@ test "an inset outside the caption's group doesn't count against its backdrop" {
 }
 
 // The rest is about the harm that a wrong cost would do. It knows nothing of how they're worked
-// out.
-fn photos_named(found: Home) -> List<Int> {
-  match found {
-    :grouped_with(chosen) | :near(chosen) => [chosen]
-    :one_of(photos) => photos
-    :no_photo => []
-  }
+// out. It stops before mats give way, since a mat's picture may not touch what the mat lies on.
+fn photos_picked(page: Page, visible: [VisiblePhoto], caption: Int) -> List<Int> {
+  pick(page, visible, caption, photos_grouped_with(page.objects, caption))
 }
 
 fn is_drawn_over(page: Page, front: Int, back: Int) -> Bool {
@@ -140,7 +137,7 @@ test "text written on a photo is about that one, or one on top of it" (sketches:
     for part in under.parts {
       corner = at(part.across.start, part.down.start, grid_mm, grid_mm)
       written = Page { ..page, objects: page.objects + [text("caption", corner)] }
-      named = photos_named(home_of(written, visible, page.objects.size))
+      named = photos_picked(written, visible, page.objects.size)
       expect not named.is_empty()
       expect named.all(other => other == under.index or is_drawn_over(page, other, under.index))
     }
@@ -153,8 +150,8 @@ test "a backdrop only ever passes a caption to a photo on top of it" (sketches: 
   no_backdrops = visible.map(seen => VisiblePhoto { ..seen, is_backdrop: false })
   for index, sketch in sketches {
     if sketch.kind is not :text { continue }
-    before = photos_named(home_of(page, no_backdrops, index))
-    after = photos_named(home_of(page, visible, index))
+    before = photos_picked(page, no_backdrops, index)
+    after = photos_picked(page, visible, index)
     for gained in after {
       expect before.has(gained) or before.any(under => is_drawn_over(page, gained, under))
     }

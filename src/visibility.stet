@@ -122,11 +122,20 @@ spec fn has_what_shows(page: Page, photo: VisiblePhoto) -> Bool {
   }
 }
 
-pub fn visible_photos(page: Page) -> List<VisiblePhoto> {
-  claim every photo in result { not is_hidden(page, photo.index) }
-  claim every index: Int {
-    is_hidden(page, index) or result.any(photo => photo.index == index)
+pub spec fn is_as_seen(page: Page, photo: VisiblePhoto) -> Bool {
+  is_photo(page.objects, photo.index)
+    and not is_hidden(page, photo.index)
+    and page.trimmed_frame(photo.index) == photo.frame
+}
+
+pub spec fn are_those_seen(page: Page, photos: [VisiblePhoto]) -> Bool {
+  (every photo in photos { is_as_seen(page, photo) }) and every index: Int {
+    is_hidden(page, index) or photos.any(photo => photo.index == index)
   }
+}
+
+pub fn visible_photos(page: Page) -> List<VisiblePhoto> {
+  claim are_those_seen(page, result)
 
   // A caption is only measured against what can be seen.
   claim every photo in result { has_what_shows(page, photo) }
@@ -147,6 +156,7 @@ fn look_at(page: Page, index: Int) -> VisiblePhoto? {
   proved require is_photo(page.objects, index)
   claim (result is none) == is_hidden(page, index)
   claim if result is some(photo) { photo.index == index and has_what_shows(page, photo) }
+  claim if result is some(photo) { page.trimmed_frame(index) == photo.frame }
 
   frame = try page.trimmed_frame(index)
   parts = visible_parts(page, index)

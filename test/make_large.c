@@ -43,6 +43,12 @@ static sb_object nested(int i) {
 /* The same rows, on one photo that they cut into many parts. */
 static sb_object backdrop(int i) { return i == 0 ? photo(-9, -9, 40000, 40000) : rows(i - 1); }
 
+/* Each photo is a mat for the next, and each caption has to pass through them all. */
+static sb_object mats(int i) {
+  int inset = i / 2;
+  return i % 2 == 0 ? photo(inset, inset, 40000 - inset, 40000 - inset) : caption(0, -9);
+}
+
 static const struct {
   const char *name;
   sb_object (*object)(int);
@@ -53,6 +59,7 @@ static const struct {
   {"pile", pile, SB_MAX_OBJECTS},
   {"nested", nested, SB_MAX_OBJECTS},
   {"backdrop", backdrop, SB_MAX_OBJECTS},
+  {"mats", mats, SB_MAX_OBJECTS},
 };
 
 int main(int argc, char **argv) {
