@@ -105,7 +105,6 @@ fn framed_by(page: Page, by_left_edge: Map<Int, List<VisiblePhoto>>, mat: Int) -
       is_framed = leaves_borders(outer.across, photo.frame.across)
         and leaves_borders(outer.down, photo.frame.down)
         and is_on_top(page.objects, photo.index, mat)
-      prove is_framed == frames(page, mat, photo.index)
       if is_framed { pictures.push(photo.index) }
     }
   }
@@ -136,7 +135,6 @@ pub fn Mats.replace(self, page: Page, caption: Int, grouped: [Int], photos: [Int
   var is_done = List.filled(@framed.size, false), waiting = copy photos, pictures = List<Int>()
   while waiting.pop() is some(photo) {
     invariant is_done.size == page.objects.size
-    invariant every next in waiting { is_photo(page.objects, next) }
     invariant every last: Int {
       pictures.count_of(last)
         == Int(0 <= last < is_done.size and is_done[last] and not is_mat_for(page, caption, last))

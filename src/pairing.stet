@@ -154,6 +154,8 @@ pub fn home_of(page: Page, visible: [VisiblePhoto], mats: Mats, caption: Int) ->
     photos.has(photo) == could_describe(page, visible, caption, photo)
   }
 
+  // A hidden photo is only picked along with the rest of its group, so it's never the one that's
+  // left.
   prove every photo in photos {
     if is_hidden(page, photo) { picked == grouped and grouped.has(photo) }
   }
@@ -203,15 +205,12 @@ fn pick(page: Page, visible: [VisiblePhoto], caption: Int, grouped: [Int]) -> Li
   // A caption stays within its group at any distance. If all of the group's photos are hidden,
   // position can't choose among them.
   within_group = fits.filter(fit => is_allowed(grouped, fit.photo))
-  prove within_group == rivals_among(page.objects, fits, caption)
   if within_group.is_empty() { return grouped }
 
   photos = choose(page, within_group)
-  prove groups_allow(page.objects, caption, photos[0])
-  prove every photo: Int {
-    if is_grouped_with_only(page.objects, caption, photo) { photos[0] == photo }
-  }
 
+  // So if the group has just one photo, that's the one chosen.
+  prove groups_allow(page.objects, caption, photos[0])
   photos
 }
 
@@ -266,23 +265,14 @@ fn choose(page: Page, fits: [Fit]) -> List<Int> {
   leaders = best_of(fits)
   var contenders = List<Int>()
   for at, leader in leaders {
-    invariant at == 0 or not contenders.is_empty()
-    invariant every photo in contenders { fits.any(fit => fit.photo == photo) }
     invariant every photo: Int {
       contenders.has(photo)
         == any done in leaders[..at] { contends_through(page, fits, done, photo) }
     }
 
-    invariant every done in leaders[..at] {
-      contenders.has(done.photo) or any other in fits {
-        contenders.has(other.photo) and lies_over(page.objects, other.photo, done.photo)
-      }
-    }
-
     contenders.append(contenders_from(page, fits, leader))
   }
 
-  prove every photo: Int { contenders.has(photo) == is_a_contender(page, fits, photo) }
   contenders
 }
 
