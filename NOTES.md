@@ -2,21 +2,25 @@
 
 ## Rules that must always hold
 1. Every piece of text, even blank or off the page, appears exactly once in the album, with its wording
-   unchanged.
-2. A caption grouped with a single photo always stays with that photo.
+   unchanged, whatever I answer.
+2. A caption grouped with a single photo always stays with that photo, whatever I answer.
 3. A photo completely hidden behind another never wins a caption merely by being near it.
-4. If a caption could describe either of two pictures, I'm asked, and nothing is guessed.
+4. If a caption could describe either of two pictures, I'm asked until I answer, and nothing is guessed.
 5. No page gets into the album unless the old loader agrees about where every object is.
-6. My scrapbook pages are never overwritten. That has two limits, which README.md warns of: the shell
-   can send a printed album over a page, and a page can arrive at `--out` during a save.
-7. A mat never keeps a caption, or is offered for one, when a picture that it frames may have it.
+6. Neither my scrapbook pages nor the answers being read are ever overwritten. That has two limits,
+   which README.md warns of: the shell can send what's printed over one of them, and one can arrive at
+   `--out` during a save.
+7. A mat never keeps a caption, or is offered for one, when a picture that it frames may have it, unless
+   my answer puts it there.
+8. Every answer is followed exactly, or nothing is written. No answer moves any other text, so an
+   untouched form changes nothing.
 
 ## Other rules
 - If any page is missing, damaged or read differently by the two loaders, each such page is named and
-  no album is written.
+  no album or form is written. The answers aren't checked then.
 - No page is refused for being slow or for making a large album.
 - Pages appear in the order that they're named. A file that's named twice appears once.
-- Photos and captions are listed by their top edge, and then from left to right.
+- Photos and captions are listed by their top edge, then from left to right, and then in saved order.
 - Two pieces of text with the same wording both appear.
 - A caption's group is the innermost one around it that holds any photo, counting its subgroups.
 - Once any photo is within 40 mm of a caption, one that's farther off may win it.
@@ -27,4 +31,16 @@
 - If a caption's group has several photos and all of them are hidden, its question offers them all.
 - A picture that isn't a JPEG, PNG, GIF or BMP is replaced by a note, and keeps its captions.
 - Stickers are listed by name, and never take a caption.
-- `--out` replaces an existing file, unless that begins as a scrapbook page does.
+- An album at `--out` replaces an existing file, unless that begins as a scrapbook page does or is the
+  answers being read. A form replaces no regular file, even an empty one.
+- If `--out` is the answers file, or a form would replace a file, that's reported before anything is read.
+- With `--form`, standard error still counts the questions that the album would have.
+- In the answers, everything up to the `=` is spaced and escaped just as the form writes it, and `title`
+  and `none` are in lower case.
+- Any run of spaces and commas can separate two numbers, but an answer can't begin or end with a comma.
+  A number may have leading zeros.
+- The lines under a repeated page line are still checked. Those under a mistyped one, such as
+  `page p0.scb`, aren't, since it names no page in this run.
+- A line of the answers that isn't UTF-8 is bad, unless it's a comment.
+- A carriage return by itself doesn't end a line. A comment is bad if a text line follows one inside it,
+  since that answer would be lost.
