@@ -11,6 +11,17 @@ pub data Entry { photo: Int, is_hidden: Bool, captions: List<Caption> }
 pub data Question { caption: Caption, photos: List<Int> }
 pub data Sheet { entries: List<Entry>, questions: List<Question>, other_text: List<Caption> }
 
+// A page that has been loaded, with the name that its heading shows.
+pub type NamedPage { pub readonly file_name: Text, pub readonly page: Page }
+  claim groups_nest(@page.objects) and no_text_has_a_zero(@page.objects)
+
+pub fn NamedPage.new(take file_name: Text, take page: Page) -> NamedPage {
+  proved require groups_nest(page.objects), no_text_has_a_zero(page.objects)
+  claim result.page == page
+
+  NamedPage { file_name, page }
+}
+
 // A page with its sheet. Only these can be written to an album, so arrange's rules hold for all of
 // it.
 pub type Chapter {
@@ -21,12 +32,20 @@ pub type Chapter {
   claim groups_nest(@page.objects) and no_text_has_a_zero(@page.objects)
   claim arrange(@page) returns _ and @sheet == arrange(@page)
 
-pub fn Chapter.new(take file_name: Text, take page: Page) -> Chapter {
-  proved require groups_nest(page.objects), no_text_has_a_zero(page.objects)
-  claim result.page == page
+pub fn Chapter.new(take named: NamedPage) -> Chapter {
+  claim result.page == named.page
 
+  NamedPage { file_name, page } = take named
   sheet = arrange(page)
   Chapter { file_name, page, sheet }
+}
+
+pub fn chapters_of(take pages: List<NamedPage>) -> List<Chapter> {
+  claim result.size == pages.size and every at, named in pages { result[at].page == named.page }
+
+  var chapters = List<Chapter>()
+  for named in take pages { chapters.push(Chapter(named)) }
+  chapters
 }
 
 pub spec fn is_on_page(objects: [Object], caption: Caption) -> Bool {

@@ -5,7 +5,7 @@
 import cli
 import io
 import system
-import ./album { Chapter }
+import ./album { Chapter, NamedPage }
 import ./cross_check { Disagreement }
 import ./loader { Damage }
 import ./old_program { OldProgram }
@@ -106,8 +106,8 @@ fn read_page_file(file: cli.File) -> List<u8> {
 }
 
 // If the page can't be used, this says why and returns none, so that one run names every such page.
-fn read_chapter(file: cli.File) -> Chapter? {
-  claim if result is some(chapter) { loaders_agree(file, chapter.page) }
+fn read_page(file: cli.File) -> NamedPage? {
+  claim if result is some(named) { loaders_agree(file, named.page) }
 
   page = cross_check.load(read_page_file(file)) catch e {
     complain(match e {
@@ -119,26 +119,26 @@ fn read_chapter(file: cli.File) -> Chapter? {
     return none
   }
 
-  Chapter("{file}", page)
+  NamedPage("{file}", page)
 }
 
 // Leaves out the pages that can't be used.
-fn read_chapters(files: [cli.File]) -> List<Chapter> {
+fn read_pages(files: [cli.File]) -> List<NamedPage> {
   claim result.size <= files.size
   claim if result.size == files.size {
     every at, file in files { loaders_agree(file, result[at].page) }
   }
 
-  var chapters = List<Chapter>()
+  var pages = List<NamedPage>()
   for at, file in files {
-    invariant if chapters.size == at {
-      every done in 0..at { loaders_agree(files[done], chapters[done].page) }
+    invariant if pages.size == at {
+      every done in 0..at { loaders_agree(files[done], pages[done].page) }
     }
 
-    if read_chapter(file) is some(chapter) { chapters.push(chapter) }
+    if read_page(file) is some(named) { pages.push(named) }
   }
 
-  chapters
+  pages
 }
 
 // This goes by the contents, since `--out *.scb` names a page that isn't one of the inputs.
@@ -175,12 +175,13 @@ fn summary(chapters: [Chapter]) -> Text {
 fn main() -> u8 {
   options = cli.read<Options>("caption-rescue") catch e { return cli.report(e) }
   files = distinct_files(options.pages)
-  chapters = read_chapters(files)
-  if chapters.size < files.size {
+  pages = read_pages(files)
+  if pages.size < files.size {
     complain("no album was written, since it would be missing text")
     return 1
   }
 
+  chapters = album.chapters_of(pages)
   deliver(chapters, options.out?.path()) catch e {
     return match e {
       WouldOverwritePage(_) => io.report(2, "caption-rescue: --out names a scrapbook page")

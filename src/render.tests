@@ -1,9 +1,10 @@
 import html
+import ./album { NamedPage }
 import ./page { Page }
 import ./test_pages { Sketch, at, page_of, photo, sketched_page, sticker, text }
 
 fn album_of(pages: [Page]) -> Text {
-  chapters = pages.map(page => Chapter("page.scb", page))
+  chapters = pages.map(page => Chapter(NamedPage("page.scb", page)))
   whole_album(chapters).into_text() else panic("an album is UTF-8")
 }
 
