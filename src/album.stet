@@ -224,7 +224,7 @@ fn Sheet.place(edit self, caption: Caption, take home: Home) {
   }
 }
 
-fn captions_of(objects: [Object]) -> List<Caption> {
+pub fn captions_of(objects: [Object]) -> List<Caption> {
   claim every caption: Caption {
     result.count(other => other == caption) == Int(is_on_page(objects, caption))
   }
@@ -245,9 +245,13 @@ fn blank_entries(objects: [Object], visible: [VisiblePhoto]) -> List<Entry> {
   }
 
   seen = Set.of(visible.map(photo => photo.index))
-  photos_between(objects, 0, objects.size)
-    .sorted_by(photo => reading_order(objects[photo]))
+  photos_in_order(objects)
     .map(photo => Entry { photo, is_hidden: not seen.has(photo), captions: [] })
+}
+
+// The album and the form both number a page's photos in this order.
+pub fn photos_in_order(objects: [Object]) -> List<Int> {
+  photos_between(objects, 0, objects.size).sorted_by(photo => reading_order(objects[photo]))
 }
 
 fn reading_order(object: Object) -> (Int, Int) { (object.frame.y, object.frame.x) }

@@ -1,12 +1,13 @@
-// caption-rescue PAGE... [--out FILE]
+// caption-rescue PAGE... [--form] [--out FILE]
 //
-// Turns scrapbook pages into an album. It exits with 1 if a page can't be used, with 2 for a wrong
-// command line, and with 3 if the album can't be written.
+// Turns scrapbook pages into an album, or into a form for correcting it. It exits with 1 if a page
+// can't be used, with 2 for a wrong command line, and with 3 if the output can't be written.
 import cli
 import io
 import system
 import ./album { Chapter, NamedPage }
 import ./cross_check { Disagreement }
+import ./form { Form }
 import ./loader { Damage }
 import ./old_program { OldProgram }
 import ./page { Page }
@@ -17,7 +18,8 @@ type PageFiles = List<cli.File> where it.size > 0
 // Makes an album of scrapbook pages, with each caption beside its photo.
 data Options {
   pages: PageFiles,  // the saved pages, in the order to show them
-  out: cli.File?,    // save the album here, instead of printing it
+  form: Bool,        // write a form for your answers, instead of the album
+  out: cli.File?,    // save the album or the form here, instead of printing it
 }
 
 Options is cli.Cli { pages as "PAGE", out as "-o --out FILE" }
@@ -35,11 +37,18 @@ claim before render.write_album(chapters, _) {
 // It's never written twice.
 claim before render.write_album(_, _) { not render.write_album called }
 
-// The album is the only file that's ever changed, and it's never saved over a page.
+// The output is the only file that's ever changed, and it's never saved over a page.
 claim never uses files except [files.read, io.save_or_print]
 
 claim before io.save_or_print(target, _) {
   if target is some(path) { last is_scrapbook_page(path) returned false }
+}
+
+// A form replaces no regular file.
+claim before io.save_or_print(target, _) {
+  any cli.read<Options>(_, _, _, _, _) returned options {
+    if options.form and target is some(path) { last is_regular_file(path) returned false }
+  }
 }
 
 spec fn is_command_line(files: [cli.File]) -> Bool {
@@ -141,54 +150,84 @@ fn read_pages(files: [cli.File]) -> List<NamedPage> {
   pages
 }
 
+spec fn found_no_file(path: Path) -> Bool {
+  any io.stat(asked) returned found {
+    asked == path and not (found is some(entry) and entry.kind is :file)
+  }
+}
+
 // This goes by the contents, since `--out *.scb` names a page that isn't one of the inputs.
 fn is_scrapbook_page(path: Path) -> Bool {
   // It only says no if there's no regular file there, or it has read a start that isn't a page's.
   claim if succeeds and not result {
-    (any io.stat(asked) returned found {
-      asked == path and not (found is some(entry) and entry.kind is :file)
-    })
-      or any io.File.read_exact(file, at, size) returned start {
-        file.name == path.display() and at == 0 and size == 4 and start != some("SCRP".bytes)
-      }
+    found_no_file(path) or any io.File.read_exact(file, at, size) returned start {
+      file.name == path.display() and at == 0 and size == 4 and start != some("SCRP".bytes)
+    }
   }
 
   stat = io.stat(path) else return false
   stat.kind is :file and io.open(path).read_exact(0, loader.magic.size) == loader.magic.bytes
 }
 
-type WouldOverwritePage {}
+fn is_regular_file(path: Path) -> Bool {
+  claim if succeeds and not result { found_no_file(path) }
 
-fn deliver(chapters: [Chapter], out: Path?) {
-  if out is some(path) and is_scrapbook_page(path) { fail WouldOverwritePage {} }
-  io.save_or_print(out, add => render.write_album(chapters, add))
+  io.stat(path) is some(stat) and stat.kind is :file
 }
 
-fn summary(chapters: [Chapter]) -> Text {
-  objects = chapters.sum(chapter => chapter.page.objects.size).with_noun("object", "objects")
-  pages = chapters.size.with_noun("page", "pages")
-  questions =
-    chapters.sum(chapter => chapter.sheet.questions.size).with_noun("question", "questions")
-  "The old loader agrees about {objects} on {pages}. The album has {questions}."
+// The reasons why nothing may be saved at --out.
+table Clash     | message: Str {
+  page          | "--out names a scrapbook page"
+  existing_file | "--out names an existing file, which a form never replaces"
+}
+
+fn deliver(options: Options, fill: fn(fn([u8]) fails io.Error) fails io.Error) {
+  out = options.out?.path()
+  if out is some(path) {
+    if options.form and is_regular_file(path) { fail Clash.existing_file }
+    if is_scrapbook_page(path) { fail Clash.page }
+  }
+
+  io.save_or_print(out, fill)
+}
+
+// Returns how many questions the album has, or would have.
+fn write_output(options: Options, take pages: List<NamedPage>) -> Int {
+  if options.form {
+    form = Form.of(pages)
+    deliver(options, add => add(form.text))
+    return form.open_questions
+  }
+
+  chapters = album.chapters_of(pages)
+  deliver(options, add => render.write_album(chapters, add))
+  chapters.sum(chapter => chapter.sheet.questions.size)
+}
+
+fn agreement(pages: [NamedPage]) -> Text {
+  objects = pages.sum(named => named.page.objects.size).with_noun("object", "objects")
+  "The old loader agrees about {objects} on {pages.size.with_noun("page", "pages")}."
 }
 
 fn main() -> u8 {
   options = cli.read<Options>("caption-rescue") catch e { return cli.report(e) }
+  output = if options.form { "form" } else { "album" }
   files = distinct_files(options.pages)
   pages = read_pages(files)
   if pages.size < files.size {
-    complain("no album was written, since it would be missing text")
+    complain("no {output} was written, since it would be missing text")
     return 1
   }
 
-  chapters = album.chapters_of(pages)
-  deliver(chapters, options.out?.path()) catch e {
+  agreed = agreement(pages)
+  questions = write_output(options, pages) catch e {
     return match e {
-      WouldOverwritePage(_) => io.report(2, "caption-rescue: --out names a scrapbook page")
-      io.Error(error) => io.report(3, "caption-rescue: the album couldn't be written: {error}")
+      Clash(clash) => io.report(2, "caption-rescue: {system.unquoted_line(clash.message)}")
+      io.Error(error) => io.report(3, "caption-rescue: the {output} couldn't be written: {error}")
     }
   }
 
-  Log.line(system.unquoted_line(summary(chapters)))
+  summary = "{agreed} The album has {questions.with_noun("question", "questions")}."
+  Log.line(system.unquoted_line(summary))
   0
 }

@@ -4,11 +4,12 @@ import server/scenarios {
   run_command, write_file,
 }
 import ./old_program { OldProgram }
-import ./test_pages { RefusesAll, at, page_of, text, varied_page }
+import ./test_pages { RefusesAll, at, page_of, text, varied_page, whitby_page }
 
 fn with_pages(scene: fn()) {
   summer = OldProgram.save(varied_page())
   winter = OldProgram.save(page_of([text("Snow", at(0, 0, 50, 10))]))
+  whitby = OldProgram.save(whitby_page())
   scenarios.run(
     main,
     autostart: false,
@@ -16,6 +17,7 @@ fn with_pages(scene: fn()) {
     () => {
       write_file("summer.scb", summer)
       write_file("winter.scb", winter)
+      write_file("p0.scb", whitby)
       write_file("torn.scb", summer[..40])
       scene()
     },
@@ -138,4 +140,32 @@ test "two runs at once leave one whole album" with scenarios {
 
 test "at least one page has to be named" with scenarios {
   with_pages(() => { expect run_command("").exit_code == 2 })
+}
+
+test "a form is printed or saved in place of the album" with scenarios {
+  with_pages(() => {
+    stdout = Form.of([NamedPage("./p0.scb", whitby_page())]).text
+    stderr = "The old loader agrees about 7 objects on 1 page. The album has 2 questions.\n"
+    expect run_command("./p0.scb p0.scb --form") == CommandResult { stdout, stderr }
+    expect run_command("./p0.scb --form --out form.txt") == CommandResult { stderr }
+    expect read_file("form.txt") == stdout
+  })
+}
+
+test "a form replaces no file, even an empty one" with scenarios {
+  out = each("list.txt", "empty.txt", "winter.scb")
+  with_pages(() => {
+    write_file("empty.txt", "")
+    before = read_file_bytes(out)
+    expect run_command("p0.scb --form --out {out}") == CommandResult {
+      exit_code: 2,
+      stderr: "caption-rescue: --out names an existing file, which a form never replaces\n",
+    }
+
+    expect read_file_bytes(out) == before
+  })
+}
+
+test "whatever fails, a form is whole or missing" with scenarios {
+  with_pages(() => check_all_or_nothing("p0.scb --form -o form.txt"))
 }

@@ -40,6 +40,32 @@ pub fn varied_page() -> Page {
   ])
 }
 
+fn square_page(objects: [Object]) -> Page { Page { width: 305, height: 305, objects } }
+
+// Isn't saved in reading order, and raises two questions with the same wording.
+pub fn whitby_page() -> Page {
+  square_page([
+    photo("beach", at(10, 70, 60, 40), picture: "GIF89a"),
+    photo("pier", at(10, 20, 60, 30), picture: "GIF89a"),
+    text("Low tide", at(10, 112, 60, 10)),
+    text("August", at(10, 55, 30, 10)),
+    text("August", at(40, 55, 30, 10)),
+    text("Whitby & <us>", at(10, 5, 60, 10)),
+    text("Ticket stub", at(260, 260, 40, 10)),
+  ])
+}
+
+// Has every character that a form escapes.
+pub fn lawn_page() -> Page {
+  square_page([
+    group(2),
+    photo(`the "new" lawn`, at(10, 10, 60, 40), picture: "GIF89a"),
+    text("Zoë said \"1 = 2\"\r\n\t# a\\b", at(10, 52, 60, 10)),
+    sticker("bee", at(80, 10, 10, 10)),
+    text("", at(10, 70, 60, 10)),
+  ])
+}
+
 // Generated objects lie on a small, coarse grid, so that they often touch, tie and hide each other.
 pub const grid_mm = 7
 

@@ -1,0 +1,74 @@
+// Writes the form, which lists each page's photos and text with room for an answer.
+import ./album { NamedPage, captions_of, photos_in_order }
+import ./mats { Mats }
+import ./page { Object }
+import ./pairing { Home, home_of }
+import ./visibility { visible_photos }
+
+const instructions = "# After each = put photo numbers, title or none, or leave it empty.\n"
+
+pub type Form { pub readonly text: Text, pub readonly open_questions: Int }
+
+pub fn Form.of(pages: [NamedPage]) -> Form {
+  var form = Form { text: instructions, open_questions: 0 }
+  for named in pages { form.add_page(named) }
+  form
+}
+
+fn Form.add_page(edit self, named: NamedPage) {
+  page = named.page
+  @text.add("\npage {quoted(named.file_name)}\n")
+
+  var photo_numbers = Map<Int, Int>()
+  for at, photo in photos_in_order(page.objects) {
+    photo_numbers[photo] = at + 1
+    @text.add("photo {at + 1} {quoted(photo_name(page.objects[photo]))}\n")
+  }
+
+  visible = visible_photos(page)
+  mats = Mats.of(page, visible)
+  for at, caption in captions_of(page.objects) {
+    home = home_of(page, visible, mats, caption.index)
+    if home is :one_of(_) { @open_questions += 1 }
+    @text.add("# {comment(home, photo_numbers)}\n")
+    @text.add("text {at + 1} {quoted(caption.wording)} =\n")
+  }
+}
+
+fn comment(home: Home, photo_numbers: Map<Int, Int>) -> Text {
+  match home {
+    :grouped_with(photo) => "Grouped with photo {photo_numbers[photo]}"
+    :near(photo) => "With photo {photo_numbers[photo]}"
+    :one_of(photos) => {
+      names = numbers_of(photos, photo_numbers).map(number => "photo {number}")
+      last = names.size - 1
+      "Question: {names[..last].join(", ")} or {names[last]}?"
+    }
+    :no_photo => "By itself"
+  }
+}
+
+fn numbers_of(photos: [Int], photo_numbers: Map<Int, Int>) -> List<Int> {
+  photos.map(photo => photo_numbers[photo]).sorted()
+}
+
+fn photo_name(object: Object) -> Str {
+  :photo(photo) = object.content else panic("it's a photo")
+  photo.name
+}
+
+fn quoted(words: Str) -> Text {
+  var text = "\""
+  for character in words.chars {
+    match character {
+      '\\' => text.add(`\\`)
+      '"' => text.add(`\"`)
+      '\n' => text.add(`\n`)
+      '\r' => text.add(`\r`)
+      '\t' => text.add(`\t`)
+      else => text.push_char(character)
+    }
+  }
+
+  text + "\""
+}
