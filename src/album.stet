@@ -11,6 +11,28 @@ pub data Entry { photo: Int, is_hidden: Bool, captions: List<Caption> }
 pub data Question { caption: Caption, photos: List<Int> }
 pub data Sheet { entries: List<Entry>, questions: List<Question>, other_text: List<Caption> }
 
+pub type Answer = photo(Int) | no_photo
+
+// The answers for one page, by the index of their text.
+pub type Answers = Map<Int, Answer>
+
+pub spec fn Answer.names(self, photo: Int) -> Bool { self is :photo(chosen) and chosen == photo }
+
+// An answer only names photos, and can't part a caption from the single photo that it's grouped
+// with.
+pub spec fn can_follow(objects: [Object], text: Int, answer: Answer) -> Bool {
+  (every photo: Int {
+    if answer.names(photo) { is_photo(objects, photo) }
+  })
+    and every photo: Int {
+      if is_grouped_with_only(objects, text, photo) { answer == :photo(photo) }
+    }
+}
+
+pub spec fn can_follow_all(objects: [Object], answers: Answers) -> Bool {
+  every text, answer in answers { can_follow(objects, text, answer) }
+}
+
 // A page that has been loaded, with the name that its heading shows.
 pub type NamedPage { pub readonly file_name: Text, pub readonly page: Page }
   claim groups_nest(@page.objects) and no_text_has_a_zero(@page.objects)
@@ -27,17 +49,20 @@ pub fn NamedPage.new(take file_name: Text, take page: Page) -> NamedPage {
 pub type Chapter {
   pub readonly file_name: Text,
   pub readonly page: Page,
+  pub readonly answers: Answers,
   pub readonly sheet: Sheet,
 }
   claim groups_nest(@page.objects) and no_text_has_a_zero(@page.objects)
-  claim arrange(@page) returns _ and @sheet == arrange(@page)
+  claim can_follow_all(@page.objects, @answers)
+  claim arrange(@page, @answers) returns _ and @sheet == arrange(@page, @answers)
 
-pub fn Chapter.new(take named: NamedPage) -> Chapter {
-  claim result.page == named.page
+pub fn Chapter.new(take named: NamedPage, take answers: Answers = Map()) -> Chapter {
+  proved require can_follow_all(named.page.objects, answers)
+  claim result.page == named.page and identical(result.answers, answers)
 
   NamedPage { file_name, page } = take named
-  sheet = arrange(page)
-  Chapter { file_name, page, sheet }
+  sheet = arrange(page, answers)
+  Chapter { file_name, page, answers, sheet }
 }
 
 pub fn chapters_of(take pages: List<NamedPage>) -> List<Chapter> {
@@ -60,12 +85,32 @@ pub spec fn appearances(sheet: Sheet, caption: Caption) -> Int {
     + sheet.other_text.count(other => other == caption)
 }
 
-// A caption is with a photo only if it could describe no other. A question offers all the photos
-// that its caption could describe, once each, and text is by itself only if there are none.
-spec fn guesses_nothing(page: Page, visible: [VisiblePhoto], sheet: Sheet) -> Bool {
+// Each text that has an answer is where that says.
+spec fn follows_answers(answers: Answers, sheet: Sheet) -> Bool {
   (every entry in sheet.entries {
     every caption in entry.captions {
-      every photo: Int {
+      if answers.get(caption.index) is some(answer) { answer == :photo(entry.photo) }
+    }
+  })
+    and (every question in sheet.questions { not answers.has(question.caption.index) })
+    and (every caption in sheet.other_text {
+      if answers.get(caption.index) is some(answer) { answer is :no_photo }
+    })
+}
+
+// Without an answer, a caption is with a photo only if it could describe no other. A question
+// offers all the photos that its caption could describe, once each, and text is by itself only if
+// there are none. What a caption could describe depends on the page alone, so no answer moves other
+// text.
+spec fn guesses_nothing(
+  page: Page,
+  visible: [VisiblePhoto],
+  answers: Answers,
+  sheet: Sheet,
+) -> Bool {
+  (every entry in sheet.entries {
+    every caption in entry.captions {
+      answers.has(caption.index) or every photo: Int {
         could_describe(page, visible, caption.index, photo) == (photo == entry.photo)
       }
     }
@@ -77,26 +122,34 @@ spec fn guesses_nothing(page: Page, visible: [VisiblePhoto], sheet: Sheet) -> Bo
       }
     })
     and (every caption in sheet.other_text {
-      every photo: Int { not could_describe(page, visible, caption.index, photo) }
+      answers.has(caption.index)
+        or every photo: Int { not could_describe(page, visible, caption.index, photo) }
     })
 }
 
-// However the photos are measured, a caption that's grouped with some is with one of those, or in
-// a question that offers no others.
-spec fn keeps_groups_together(objects: [Object], sheet: Sheet) -> Bool {
+// However the photos are measured, an unanswered caption that's grouped with some is with one of
+// those, or in a question that offers no others.
+spec fn keeps_groups_together(objects: [Object], answers: Answers, sheet: Sheet) -> Bool {
   (every entry in sheet.entries {
-    every caption in entry.captions { groups_allow(objects, caption.index, entry.photo) }
+    every caption in entry.captions {
+      answers.has(caption.index) or groups_allow(objects, caption.index, entry.photo)
+    }
   })
     and (every question in sheet.questions {
       every photo in question.photos { groups_allow(objects, question.caption.index, photo) }
     })
-    and (every caption in sheet.other_text { not is_grouped(objects, caption.index) })
+    and (every caption in sheet.other_text {
+      answers.has(caption.index) or not is_grouped(objects, caption.index)
+    })
 }
 
-// A mat never keeps a caption, or is offered for one, when a picture that it frames may have it.
-spec fn passes_over_mats(page: Page, sheet: Sheet) -> Bool {
+// A mat never keeps an unanswered caption, or is offered for one, when a picture that it frames may
+// have it.
+spec fn passes_over_mats(page: Page, answers: Answers, sheet: Sheet) -> Bool {
   (every entry in sheet.entries {
-    every caption in entry.captions { not is_mat_for(page, caption.index, entry.photo) }
+    every caption in entry.captions {
+      answers.has(caption.index) or not is_mat_for(page, caption.index, entry.photo)
+    }
   })
     and (every question in sheet.questions {
       every photo in question.photos { not is_mat_for(page, question.caption.index, photo) }
@@ -110,15 +163,15 @@ spec fn lists_each_photo(page: Page, entries: [Entry]) -> Bool {
   }) and every entry in entries { entry.is_hidden == is_hidden(page, entry.photo) }
 }
 
-pub fn arrange(page: Page) -> Sheet {
-  proved require groups_nest(page.objects)
+pub fn arrange(page: Page, answers: Answers = Map()) -> Sheet {
+  proved require groups_nest(page.objects), can_follow_all(page.objects, answers)
 
   // Every piece of text appears exactly once, with its wording unchanged, and none is made up.
   claim every caption: Caption {
     appearances(result, caption) == Int(is_on_page(page.objects, caption))
   }
 
-  // A caption grouped with a single photo stays with that photo.
+  // A caption grouped with a single photo stays with that photo, whatever the answers are.
   claim every caption: Caption, photo: Int {
     if is_on_page(page.objects, caption)
         and is_grouped_with_only(page.objects, caption.index, photo) {
@@ -126,11 +179,11 @@ pub fn arrange(page: Page) -> Sheet {
     }
   }
 
-  // A completely hidden photo has no caption but those that are grouped with it alone.
+  // A completely hidden photo has no unanswered caption but those that are grouped with it alone.
   claim every entry in result.entries {
     if is_hidden(page, entry.photo) {
       every caption in entry.captions {
-        is_grouped_with_only(page.objects, caption.index, entry.photo)
+        answers.has(caption.index) or is_grouped_with_only(page.objects, caption.index, entry.photo)
       }
     }
   }
@@ -142,16 +195,19 @@ pub fn arrange(page: Page) -> Sheet {
     }
   }
 
-  // Stray text is listed by itself, unless it's grouped with a photo.
+  // Stray text is listed by itself, unless it's answered or grouped with a photo.
   claim every caption: Caption {
     if is_on_page(page.objects, caption) and is_stray(page, caption.index) {
-      is_grouped(page.objects, caption.index) or result.other_text.has(caption)
+      answers.has(caption.index)
+        or is_grouped(page.objects, caption.index)
+        or result.other_text.has(caption)
     }
   }
 
-  claim guesses_nothing(page, visible_photos(page), result)
-  claim keeps_groups_together(page.objects, result)
-  claim passes_over_mats(page, result)
+  claim follows_answers(answers, result)
+  claim guesses_nothing(page, visible_photos(page), answers, result)
+  claim keeps_groups_together(page.objects, answers, result)
+  claim passes_over_mats(page, answers, result)
   claim lists_each_photo(page, result.entries)
 
   visible = visible_photos(page)
@@ -174,7 +230,8 @@ pub fn arrange(page: Page) -> Sheet {
     invariant every entry in sheet.entries {
       if is_hidden(page, entry.photo) {
         every caption in entry.captions {
-          is_grouped_with_only(page.objects, caption.index, entry.photo)
+          answers.has(caption.index)
+            or is_grouped_with_only(page.objects, caption.index, entry.photo)
         }
       }
     }
@@ -187,19 +244,31 @@ pub fn arrange(page: Page) -> Sheet {
 
     invariant every caption in captions[..at] {
       if is_stray(page, caption.index) {
-        is_grouped(page.objects, caption.index) or sheet.other_text.has(caption)
+        answers.has(caption.index)
+          or is_grouped(page.objects, caption.index)
+          or sheet.other_text.has(caption)
       }
     }
 
-    invariant guesses_nothing(page, visible, sheet)
-    invariant keeps_groups_together(page.objects, sheet)
-    invariant passes_over_mats(page, sheet)
+    invariant follows_answers(answers, sheet)
+    invariant guesses_nothing(page, visible, answers, sheet)
+    invariant keeps_groups_together(page.objects, answers, sheet)
+    invariant passes_over_mats(page, answers, sheet)
     invariant lists_each_photo(page, sheet.entries)
 
-    sheet.place(next, home_of(page, visible, mats, next.index))
+    match answers.get(next.index) {
+      some(answer) => sheet.follow(next, answer)
+      none => sheet.place(next, home_of(page, visible, mats, next.index))
+    }
   }
 
   sheet
+}
+
+spec fn loses_no_caption(earlier: [Entry], later: [Entry]) -> Bool {
+  later.size == earlier.size and every at, entry in earlier {
+    later[at].photo == entry.photo and every kept in entry.captions { later[at].captions.has(kept) }
+  }
 }
 
 fn Sheet.place(edit self, caption: Caption, take home: Home) {
@@ -207,21 +276,31 @@ fn Sheet.place(edit self, caption: Caption, take home: Home) {
     appearances(self, other) == appearances(old self, other) + Int(other == caption)
   }
 
-  // No photo loses a caption.
-  claim @entries.size == (old @entries).size
-  claim every at, entry in old @entries {
-    @entries[at].photo == entry.photo
-      and every kept in entry.captions { @entries[at].captions.has(kept) }
-  }
+  claim loses_no_caption(old @entries, @entries)
 
   match home {
-    :grouped_with(photo) | :near(photo) => {
-      at = @entries.find_where(entry => entry.photo == photo) else panic("each photo has an entry")
-      @entries[at].captions.push(caption)
-    }
+    :grouped_with(photo) | :near(photo) => @add_to_photo(caption, photo)
     :one_of(photos) => @questions.push(Question { caption, photos })
     :no_photo => @other_text.push(caption)
   }
+}
+
+fn Sheet.follow(edit self, caption: Caption, answer: Answer) {
+  claim every other: Caption {
+    appearances(self, other) == appearances(old self, other) + Int(other == caption)
+  }
+
+  claim loses_no_caption(old @entries, @entries)
+
+  match answer {
+    :photo(photo) => @add_to_photo(caption, photo)
+    :no_photo => @other_text.push(caption)
+  }
+}
+
+fn Sheet.add_to_photo(edit self, caption: Caption, photo: Int) {
+  at = @entries.find_where(entry => entry.photo == photo) else panic("each photo has an entry")
+  @entries[at].captions.push(caption)
 }
 
 pub fn captions_of(objects: [Object]) -> List<Caption> {

@@ -225,6 +225,32 @@ test "a hidden photo isn't framed" {
   expect matted([mat, wedding, photo("cover", at(16, 0, 100, 96), layer: 2)]) == ["mat"]
 }
 
+test "an answer moves its own text alone, and its place keeps reading order" {
+  sheet = arrange(
+    test_pages.whitby_page(),
+    Map.of_pairs([(6, Answer.photo(1)), (3, Answer.photo(0)), (5, Answer.no_photo)]),
+  )
+  expect sheet.entries.map(entry => entry.captions.map(caption => caption.wording).join(", "))
+    == ["Ticket stub", "August, Low tide"]
+  expect sheet.questions
+    == [Question { caption: Caption { index: 4, wording: "August" }, photos: [0, 1] }]
+  expect sheet.other_text == [Caption { index: 5, wording: "Whitby & <us>" }]
+}
+
+test "an answer can name a hidden photo, a mat, or one outside the caption's group" {
+  page = page_of([
+    photo("blurry", at(20, 20, 40, 40)),
+    photo("cake", at(260, 10, 40, 40)),
+    group(3),
+    mat,
+    wedding,
+    under_mat,
+  ])
+  chosen = each(0, 1, 3)
+  expect placements(arrange(page, Map.of_pairs([(5, Answer.photo(chosen))])))
+    == [(Caption { index: 5, wording: "Our wedding" }, [chosen])]
+}
+
 // The rest is a slow model of the rules in README.md. It paints the sketches onto a grid, and
 // measures by counting cells.
 type Point = (Int, Int)
