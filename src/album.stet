@@ -9,14 +9,28 @@ import ./visibility { VisiblePhoto, is_hidden, visible_photos }
 pub data Caption { index: Int, wording: Text }
 pub data Entry { photo: Int, is_hidden: Bool, captions: List<Caption> }
 pub data Question { caption: Caption, photos: List<Int> }
-pub data Sheet { entries: List<Entry>, questions: List<Question>, other_text: List<Caption> }
+pub data SharedCaption { caption: Caption, photos: List<Int> }
 
-pub type Answer = photo(Int) | no_photo
+pub data Sheet {
+  titles: List<Caption> = [],
+  entries: List<Entry>,
+  shared_captions: List<SharedCaption> = [],
+  questions: List<Question>,
+  other_text: List<Caption>,
+}
+
+pub type Answer = photo(Int) | several(photos: List<Int>) | title | no_photo
 
 // The answers for one page, by the index of their text.
 pub type Answers = Map<Int, Answer>
 
-pub spec fn Answer.names(self, photo: Int) -> Bool { self is :photo(chosen) and chosen == photo }
+pub spec fn Answer.names(self, photo: Int) -> Bool {
+  match self {
+    :photo(chosen) => chosen == photo
+    :several(photos) => photos.has(photo)
+    :title | :no_photo => false
+  }
+}
 
 // An answer only names photos, and can't part a caption from the single photo that it's grouped
 // with.
@@ -80,18 +94,25 @@ pub spec fn is_on_page(objects: [Object], caption: Caption) -> Bool {
 }
 
 pub spec fn appearances(sheet: Sheet, caption: Caption) -> Int {
-  sheet.entries.sum(entry => entry.captions.count(other => other == caption))
+  sheet.titles.count(other => other == caption)
+    + sheet.entries.sum(entry => entry.captions.count(other => other == caption))
+    + sheet.shared_captions.count(item => item.caption == caption)
     + sheet.questions.count(question => question.caption == caption)
     + sheet.other_text.count(other => other == caption)
 }
 
-// Each text that has an answer is where that says.
+// Each text that has an answer is where that says. No other is a title, or shared by several
+// photos.
 spec fn follows_answers(answers: Answers, sheet: Sheet) -> Bool {
   (every entry in sheet.entries {
     every caption in entry.captions {
       if answers.get(caption.index) is some(answer) { answer == :photo(entry.photo) }
     }
   })
+    and (every caption in sheet.titles { answers.get(caption.index) is some(:title) })
+    and (every item in sheet.shared_captions {
+      answers.get(item.caption.index) is some(:several(photos)) and photos == item.photos
+    })
     and (every question in sheet.questions { not answers.has(question.caption.index) })
     and (every caption in sheet.other_text {
       if answers.get(caption.index) is some(answer) { answer is :no_photo }
@@ -294,6 +315,8 @@ fn Sheet.follow(edit self, caption: Caption, answer: Answer) {
 
   match answer {
     :photo(photo) => @add_to_photo(caption, photo)
+    :several(photos) => @shared_captions.push(SharedCaption { caption, photos })
+    :title => @titles.push(caption)
     :no_photo => @other_text.push(caption)
   }
 }

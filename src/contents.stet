@@ -1,5 +1,5 @@
 // What a reader has to find in the album's HTML. render.stet is proved to write just this.
-import ./album { Caption, Chapter, Entry, Question, Sheet, appearances, is_on_page }
+import ./album { Caption, Chapter, Entry, Question, SharedCaption, Sheet, appearances, is_on_page }
 import ./page { Object, Page, Photo, is_photo }
 import ./reading { Mark }
 
@@ -9,7 +9,7 @@ part proofs/contents
 // the page.
 pub proof fn each_text_is_there_once(chapter: Chapter, words: [u8]) {
   spec objects = chapter.page.objects
-  claim chapter_marks(objects, chapter.sheet).count(mark => mark == :wording(words))
+  claim chapter_marks(objects, chapter.sheet).count(mark => shows(mark, words))
     == texts_saying(objects, words)
 
   marks_count(objects, chapter.sheet, words)
@@ -27,6 +27,8 @@ pub proof fn wording_reads_back(chapter: Chapter) {
   }
 }
 
+spec fn shows(mark: Mark, words: [u8]) -> Bool { mark == :wording(words) or mark == :title(words) }
+
 spec fn texts_saying(objects: [Object], words: [u8]) -> Int {
   objects.count(object => object.content is :text(wording) and says(wording, words))
 }
@@ -37,12 +39,21 @@ pub spec fn album_marks(chapters: [Chapter]) -> [Mark] {
   chapters.flat_map(chapter => chapter_marks(chapter.page.objects, chapter.sheet))
 }
 
-// Each caption is in its photo's figure, in a question or under the last heading, as on the sheet.
+// Each text is a title, in its photo's figure, shared, in a question or under the last heading, as
+// on the sheet.
 pub spec fn chapter_marks(objects: [Object], sheet: Sheet) -> [Mark] {
-  range_list(0, sheet.entries.size).flat_map(at => entry_marks(objects, sheet.entries, at))
+  title_marks(sheet.titles)
+    + range_list(0, sheet.entries.size).flat_map(at => entry_marks(objects, sheet.entries, at))
+    + sheet.shared_captions.flat_map(item => shared_marks(item))
     + sheet.questions.flat_map(question => question_marks(question))
     + other_text_marks(sheet.other_text)
 }
+
+pub spec fn title_marks(captions: [Caption]) -> [Mark] {
+  captions.map(caption => title_mark(caption))
+}
+
+pub spec fn title_mark(caption: Caption) -> Mark { :title(caption.wording.bytes.html_escaped()) }
 
 pub spec fn entry_marks(objects: [Object], entries: [Entry], at: Int) -> [Mark] {
   entry = entries.get(at) else return []
@@ -63,6 +74,10 @@ pub spec fn label_words(number: Int, photo: Photo, entry: Entry) -> [u8] {
     + ": ".bytes
     + photo.name.bytes.html_escaped()
     + remark.bytes.html_escaped()
+}
+
+pub spec fn shared_marks(item: SharedCaption) -> [Mark] {
+  [:shared_caption, wording_mark(item.caption)]
 }
 
 pub spec fn question_marks(question: Question) -> [Mark] {

@@ -5,15 +5,18 @@ part proofs/reading
 
 // The words in a mark are still escaped.
 pub spec type Mark =
+  | title(words: List<u8>)
   | figure
   | label(words: List<u8>)  // says which photo the figure is of
   | end_of_figure
+  | shared_caption
   | question
   | other_text  // the heading above the text that has no photo
   | wording(words: List<u8>)
 
 // The album's other notes have their class in single quotes, so they aren't taken for labels.
 const label_tag = `<p class="note">`
+const title_tag = "<h3 class='wording' dir='auto'>"
 const wording_tag = "<p class='wording' dir='auto'>"
 
 // Looks for a mark at every position, so one that's smuggled in by a name would be found too.
@@ -27,9 +30,11 @@ pub spec fn marks(html: [u8]) -> [Mark] {
 spec fn mark_at_start(html: [u8]) -> [Mark] {
   if html.starts_with("<figure ") { return [:figure] }
   if html.starts_with("</figure>") { return [:end_of_figure] }
+  if html.starts_with(`<div class="shared">`) { return [:shared_caption] }
   if html.starts_with(`<div class="question">`) { return [:question] }
   if html.starts_with("<h3>") { return [:other_text] }
   if html.starts_with(label_tag) { return [:label(html[label_tag.size..].cut('<').0)] }
+  if html.starts_with(title_tag) { return [:title(html[title_tag.size..].cut('<').0)] }
   if html.starts_with(wording_tag) { return [:wording(html[wording_tag.size..].cut('<').0)] }
   []
 }

@@ -2,14 +2,15 @@
 // will find in it, and `joined` adds those up.
 import codec
 import markup
-import ./album { Caption, Chapter, Entry, Question, Sheet }
+import ./album { Caption, Chapter, Entry, Question, SharedCaption, Sheet }
 import ./contents {
   album_marks, chapter_marks, entry_marks, figure_marks, label_words, other_text_marks,
-  question_marks, wording_mark, wording_marks,
+  question_marks, shared_marks, title_mark, title_marks, wording_mark, wording_marks,
 }
 import ./page { Object, Photo }
 import ./reading {
-  is_plain, is_whole, marks, marks_join, marks_of_list, one_mark, paragraph_marks, reads_as,
+  heading_marks, is_plain, is_whole, marks, marks_join, marks_of_list, one_mark, paragraph_marks,
+  reads_as,
 }
 
 const style: Html = embed "style.html"
@@ -81,12 +82,16 @@ fn joined(parts: [Html]) -> Html {
 fn section(page_number: Int, chapter: Chapter) -> Html {
   claim reads_as(result, chapter_marks(chapter.page.objects, chapter.sheet))
 
+  var photo_numbers = Map<Int, Int>()
+  for at, entry in chapter.sheet.entries { photo_numbers[entry.photo] = at + 1 }
   joined([
     heading(page_number, chapter.file_name),
+    titles(chapter.sheet.titles),
     "<div class=\"photos\">\n",
     figures(page_number, chapter.page.objects, chapter.sheet.entries),
     "</div>\n",
-    questions(page_number, chapter.sheet),
+    shared_captions(page_number, chapter.sheet.shared_captions, photo_numbers),
+    questions(page_number, chapter.sheet, photo_numbers),
     other_text(chapter.sheet.other_text),
     stickers(chapter.page.objects),
     "</section>\n",
@@ -101,6 +106,20 @@ fn heading(page_number: Int, file_name: Str) -> Html {
     <h2>Page {page_number} <small>{file_name}</small></h2>
 
     """
+}
+
+fn titles(captions: [Caption]) -> Html {
+  claim reads_as(result, title_marks(captions))
+
+  joined(captions.map(page_title))
+}
+
+fn page_title(caption: Caption) -> Html {
+  claim reads_as(result, [title_mark(caption)]) by {
+    heading_marks(caption.wording.bytes.html_escaped())
+  }
+
+  "<h3 class='wording' dir='auto'>{caption.wording}</h3>\n"
 }
 
 fn figures(page_number: Int, objects: [Object], entries: [Entry]) -> Html {
@@ -172,11 +191,28 @@ fn picture_format(bytes: [u8]) -> PictureFormat? {
   }
 }
 
-fn questions(page_number: Int, sheet: Sheet) -> Html {
+fn shared_captions(page_number: Int, items: [SharedCaption], photo_numbers: Map<Int, Int>) -> Html {
+  claim reads_as(result, items.flat_map(item => shared_marks(item)))
+
+  parts = items.map(item => shared_caption(page_number, item, photo_numbers))
+  proof flat_map_same(parts, part => marks(part.text()), items, item => shared_marks(item))
+  joined(parts)
+}
+
+fn shared_caption(page_number: Int, item: SharedCaption, photo_numbers: Map<Int, Int>) -> Html {
+  claim reads_as(result, shared_marks(item))
+
+  links = photo_links(page_number, item.photos, photo_numbers, "and")
+  note: Html = "<p class='note'>About {links}:</p>\n"
+  prove is_plain(note.text())
+  start: Html = "<div class=\"shared\">\n"
+  prove reads_as(start, [:shared_caption]) by { one_mark(start.text()) }
+  joined([start, note, wording(item.caption), "</div>\n"])
+}
+
+fn questions(page_number: Int, sheet: Sheet, photo_numbers: Map<Int, Int>) -> Html {
   claim reads_as(result, sheet.questions.flat_map(question => question_marks(question)))
 
-  var photo_numbers = Map<Int, Int>()
-  for at, entry in sheet.entries { photo_numbers[entry.photo] = at + 1 }
   parts = List.filled_by(
     sheet.questions.size,
     at => ask(page_number, at + 1, sheet.questions[at], photo_numbers),
@@ -193,23 +229,29 @@ fn questions(page_number: Int, sheet: Sheet) -> Html {
 fn ask(page_number: Int, number: Int, question: Question, photo_numbers: Map<Int, Int>) -> Html {
   claim reads_as(result, question_marks(question))
 
-  offered =
-    question.photos.map(photo => photo_numbers.get(photo) else panic("each photo has a number"))
-  asking: Html = "<p><b>Question {number}.</b> Does this describe {choices(page_number, offered.sorted())}?</p>\n"
+  choices = photo_links(page_number, question.photos, photo_numbers, "or")
+  asking: Html = "<p><b>Question {number}.</b> Does this describe {choices}?</p>\n"
   prove is_plain(asking.text())
   start: Html = "<div class=\"question\">\n"
   prove reads_as(start, [:question]) by { one_mark(start.text()) }
   joined([start, asking, wording(question.caption), "</div>\n"])
 }
 
-fn choices(page_number: Int, photo_numbers: [Int]) -> Html {
+fn photo_links(
+  page_number: Int,
+  photos: [Int],
+  photo_numbers: Map<Int, Int>,
+  conjunction: Str,
+) -> Html {
   claim is_plain(result.text())
 
+  numbers = photos.map(photo => photo_numbers.get(photo) else panic("each photo has a number"))
+  before_last = " {conjunction} "
   var links: Html = ""
-  for at, photo in photo_numbers {
+  for at, photo in numbers.sorted() {
     invariant is_plain(links.text())
 
-    separator = if at == 0 { "" } else if at == photo_numbers.size - 1 { " or " } else { ", " }
+    separator = if at == 0 { "" } else if at == numbers.size - 1 { before_last[..] } else { ", " }
     link: Html = "{separator}<a href='#page-{page_number}-photo-{photo}'>photo {photo}</a>"
     prove is_plain(link.text())
     links.add(link)

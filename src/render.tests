@@ -1,7 +1,7 @@
 import html
-import ./album { NamedPage }
+import ./album { Answer, Answers, NamedPage }
 import ./page { Page }
-import ./test_pages { Sketch, at, page_of, photo, sketched_page, sticker, text }
+import ./test_pages { Sketch, at, harbor_page, page_of, photo, sketched_page, sticker, text }
 
 fn album_of(pages: [Page]) -> Text {
   chapters = pages.map(page => Chapter(NamedPage("page.scb", page)))
@@ -78,6 +78,55 @@ test "wording is unchanged in a caption, in a question and by itself" (fragments
     text(words, at(0, 190, 80, 10)),
   ])
   expect wordings(album_of([page])).map(found => found.0) == [words, words, words]
+}
+
+fn answered_album(page: Page, answers: Answers) -> Text {
+  whole_album([Chapter(NamedPage("page.scb", page), answers)]).into_text()
+    else panic("an album is UTF-8")
+}
+
+test "wording is unchanged in a title and in a shared caption" (fragments: List<Fragment>) {
+  words = fragments.map(fragment => fragment.text).join("")
+  frame = at(0, 0, 9, 9)
+  page = page_of([photo("a", frame), photo("b", frame), text(words, frame), text(words, frame)])
+  answers = Map.of_pairs([(2, Answer.several([1, 0])), (3, Answer.title)])
+  expect wordings(answered_album(page, answers))
+    == [(words, []), (words, ["#page-1-photo-1", "#page-1-photo-2"])]
+}
+
+test "titles go above the photos, and shared captions between those and the questions" {
+  answers = Map.of_pairs([
+    (7, Answer.several([1, 0, 2])),
+    (4, Answer.title),
+    (3, Answer.title),
+    (5, Answer.several([2, 0])),
+  ])
+  source = answered_album(harbor_page(), answers)
+  expect source.contains("""
+    <h2>Page 1 <small>page.scb</small></h2>
+    <h3 class='wording' dir='auto'>Whitby</h3>
+    <h3 class='wording' dir='auto'>1998</h3>
+    <div class="photos">
+    """)
+  expect source.ends_with("""
+    </figure>
+    </div>
+    <div class="shared">
+    <p class='note'>About <a href='#page-1-photo-1'>photo 1</a> and <a href='#page-1-photo-2'>photo 2</a>:</p>
+    <p class='wording' dir='auto'>August</p>
+    </div>
+    <div class="shared">
+    <p class='note'>About <a href='#page-1-photo-1'>photo 1</a>, <a href='#page-1-photo-2'>photo 2</a> and <a href='#page-1-photo-3'>photo 3</a>:</p>
+    <p class='wording' dir='auto'>What a day</p>
+    </div>
+    <div class="question">
+    <p><b>Question 1.</b> Does this describe <a href='#page-1-photo-1'>photo 1</a>, <a href='#page-1-photo-2'>photo 2</a> or <a href='#page-1-photo-3'>photo 3</a>?</p>
+    <p class='wording' dir='auto'>Windy</p>
+    </div>
+    </section>
+
+    """)
+  expect source.contains("Page 1</a> has 1 question for you.")
 }
 
 test "a question names its photos, and the opening leads to it" {

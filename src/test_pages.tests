@@ -55,6 +55,20 @@ pub fn whitby_page() -> Page {
   ])
 }
 
+// Has two texts along its top, and three photos.
+pub fn harbor_page() -> Page {
+  square_page([
+    photo("pier", at(10, 20, 60, 30), picture: "GIF89a"),
+    photo("beach", at(10, 70, 60, 40), picture: "GIF89a"),
+    photo("boats", at(80, 20, 40, 90), picture: "GIF89a"),
+    text("Whitby", at(10, 2, 60, 8)),
+    text("1998", at(80, 2, 40, 8)),
+    text("August", at(10, 55, 30, 10)),
+    text("Windy", at(40, 55, 30, 10)),
+    text("What a day", at(10, 112, 60, 10)),
+  ])
+}
+
 // Has every character that a form escapes.
 pub fn lawn_page() -> Page {
   square_page([

@@ -2,7 +2,9 @@
 part of contents
 
 spec fn listed(sheet: Sheet) -> [Caption] {
-  sheet.entries.flat_map(entry => entry.captions)
+  sheet.titles
+    + sheet.entries.flat_map(entry => entry.captions)
+    + sheet.shared_captions.map(item => item.caption)
     + sheet.questions.map(question => question.caption)
     + sheet.other_text
 }
@@ -11,10 +13,14 @@ spec fn saying(captions: [Caption], words: [u8]) -> Int {
   captions.count(caption => says(caption.wording, words))
 }
 
-spec fn times_in(found: [Mark], words: [u8]) -> Int { found.count(mark => mark == :wording(words)) }
+spec fn times_in(found: [Mark], words: [u8]) -> Int { found.count(mark => shows(mark, words)) }
 
 proof fn wordings_count(captions: [Caption], words: [u8]) {
   claim times_in(wording_marks(captions), words) == saying(captions, words)
+}
+
+proof fn titles_count(captions: [Caption], words: [u8]) {
+  claim times_in(title_marks(captions), words) == saying(captions, words)
 }
 
 proof fn entries_count(objects: [Object], entries: [Entry], count: Int, words: [u8]) {
@@ -28,6 +34,11 @@ proof fn entries_count(objects: [Object], entries: [Entry], count: Int, words: [
   }
 }
 
+proof fn shared_count(items: [SharedCaption], words: [u8]) {
+  claim times_in(items.flat_map(item => shared_marks(item)), words)
+    == saying(items.map(item => item.caption), words)
+}
+
 proof fn questions_count(questions: [Question], words: [u8]) {
   claim times_in(questions.flat_map(question => question_marks(question)), words)
     == saying(questions.map(question => question.caption), words)
@@ -37,7 +48,9 @@ proof fn marks_count(objects: [Object], sheet: Sheet, words: [u8]) {
   require every entry in sheet.entries { is_photo(objects, entry.photo) }
   claim times_in(chapter_marks(objects, sheet), words) == saying(listed(sheet), words)
 
+  titles_count(sheet.titles, words)
   entries_count(objects, sheet.entries, sheet.entries.size, words)
+  shared_count(sheet.shared_captions, words)
   questions_count(sheet.questions, words)
   wordings_count(sheet.other_text, words)
 }

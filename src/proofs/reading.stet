@@ -34,7 +34,11 @@ proof fn plain_has_no_marks(html: [u8]) {
 spec fn has_one_mark(html: [u8]) -> Bool {
   html.has('>')
     and is_plain(html[1..])
-    and if html.starts_with(label_tag) or html.starts_with(wording_tag) { html[1..].has('<') }
+    and if html.starts_with(label_tag)
+        or html.starts_with(title_tag)
+        or html.starts_with(wording_tag) {
+          html[1..].has('<')
+        }
 }
 
 proof fn one_mark_then(html: [u8], rest: [u8]) {
@@ -69,6 +73,18 @@ pub proof fn paragraph_marks(words: [u8]) {
   prove wording[wording_tag.size..] == words + ['<'] + "/p>\n".bytes
   one_mark(label)
   one_mark(wording)
+}
+
+pub proof fn heading_marks(words: [u8]) {
+  require not words.has('<')
+
+  spec title = title_tag.bytes + words + "</h3>\n".bytes
+  claim is_whole(title) and marks(title) == [:title(words)]
+
+  cut_join(words, '<', "/h3>\n")
+  prove title[1..] == title_tag.bytes[1..] + words + "</h3>\n".bytes
+  prove title[title_tag.size..] == words + ['<'] + "/h3>\n".bytes
+  one_mark(title)
 }
 
 proof fn followed_by(html: [u8], rest: Rest) {
