@@ -52,12 +52,12 @@ fn numbers_of(photos: [Int], photo_numbers: Map<Int, Int>) -> List<Int> {
   photos.map(photo => photo_numbers[photo]).sorted()
 }
 
-fn photo_name(object: Object) -> Str {
+pub fn photo_name(object: Object) -> Str {
   :photo(photo) = object.content else panic("it's a photo")
   photo.name
 }
 
-fn quoted(words: Str) -> Text {
+pub fn quoted(words: Str) -> Text {
   var text = "\""
   for character in words.chars {
     match character {

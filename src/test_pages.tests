@@ -69,6 +69,22 @@ pub fn harbor_page() -> Page {
   ])
 }
 
+// Its photos are 1, a mat; 2, which is grouped with text 1; 3, on the mat; and 4, which is hidden.
+pub fn wedding_page() -> Page {
+  square_page([
+    photo("blurry", at(20, 20, 40, 40), picture: "GIF89a"),
+    group(4),
+    photo("mat", at(10, 10, 112, 92), picture: "GIF89a"),
+    photo("wedding", at(16, 16, 100, 80), layer: 1, picture: "GIF89a"),
+    text("Cut from my dress", at(26, 104, 80, 6)),
+    text("The cake", at(26, 112, 80, 6)),
+    text("The first try", at(26, 120, 80, 6)),
+    group(2),
+    photo("cake", at(260, 10, 40, 40), picture: "GIF89a"),
+    text("Three tiers", at(260, 52, 40, 10)),
+  ])
+}
+
 // Has every character that a form escapes.
 pub fn lawn_page() -> Page {
   square_page([

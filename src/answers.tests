@@ -1,0 +1,165 @@
+import ./form { Form }
+import ./test_pages { at, harbor_page, lawn_page, page_of, text, wedding_page, whitby_page }
+
+fn pages() -> List<NamedPage> {
+  [
+    NamedPage("whitby", whitby_page()),
+    NamedPage("harbor", harbor_page()),
+    NamedPage("wedding", wedding_page()),
+    NamedPage("lawn", lawn_page()),
+  ]
+}
+
+fn mistakes(file: [u8]) -> List<Text> {
+  _ = parse(file, pages()) catch e { return e.lines.map(line => "{line.number}: {line.reason}") }
+  []
+}
+
+// Returns the mistakes in one line, when it's under this page.
+fn mistakes_under(name: Str, line: Str) -> List<Text> { mistakes("page \"{name}\"\n{line}\n") }
+
+test "an empty file or an untouched form has no answers" {
+  file = each("", "\u{feff}", Form.of(pages()).text)
+  expect parse(file, pages()).map(answers => answers.size) == [0, 0, 0, 0]
+}
+
+test "pages and lines can be left out or reordered, and what's around them is ignored" {
+  file = "\u{feff}page \"harbor\"\r\ntext 5 \"What a day\" = 3, 1 2\r\n \t\r\n  # My own note\r\n"
+    + "  text 2 \"1998\" =\ttitle  \r\ntext 1 \"Whitby\" =none\r\nphoto 2 \"boats\"\t\r\n"
+    + "\tpage \"whitby\" \ntext 3 \"August\" = 2,1\ntext 2 \"August\" = 2"
+  expect parse(file, pages()) == [
+    Map.of_pairs([(3, Answer.photo(0)), (4, Answer.several([1, 0]))]),
+    Map.of_pairs([(3, Answer.no_photo), (4, Answer.title), (7, Answer.several([0, 2, 1]))]),
+    Map(),
+    Map(),
+  ]
+}
+
+test "an answer is numbers, title or none" {
+  expect mistakes_under("whitby", `text 2 "August" = ` + each("01", "1 ,, 2", "1  2")) == []
+  wrong =
+    each(",", "1,", ",1", "1\t2", "+1", "-1", "1.0", "Title", "title 1", "1 # mine", "١", "\u{a0}")
+  expect mistakes_under("whitby", `text 2 "August" = ` + wrong)
+    == ["2: an answer has to be photo numbers, title or none"]
+}
+
+test "a line in none of the forms is bad" {
+  line = each(
+    "August",
+    "text",
+    `text 2 "August"`,
+    `text 2 "August"= 1`,
+    `text 2 "August" = = 1`,
+    `text 2 August = 1`,
+    `text  2 "August" =`,
+    `text two "August" =`,
+    `Text 2 "August" =`,
+    `photo 1 "pier" = 1`,
+    `photo "pier"`,
+    "\u{feff}photo 1 \"pier\"",
+  )
+  expect mistakes_under("whitby", line)
+    == ["2: it isn't a page, a photo or a text as the form writes one"]
+}
+
+test "a number has to be on the page, and can't be repeated" {
+  (line, reason) = each(
+    (`photo 0 "pier"`, "the page has no photo 0"),
+    (`photo 3 "pier"`, "the page has no photo 3"),
+    (`text 0 "August" =`, "the page has no text 0"),
+    (`text 6 "August" =`, "the page has no text 6"),
+    (`text 2 "August" = 0`, "the page has no photo 0"),
+    (`text 2 "August" = 1 3`, "the page has no photo 3"),
+    (`text 2 "August" = 18446744073709551617`, "the page has no photo 18446744073709551617"),
+    (`text 2 "August" = 1 2, 01`, "the answer repeats photo 1"),
+  )
+  expect mistakes_under("whitby", line) == ["2: {reason}"]
+}
+
+test "a quote has to be exact, even with no answer" {
+  expect mistakes_under("whitby", `photo 1 "beach"`) == [`2: on the page, photo 1 is "pier"`]
+  quote = each(`"High tide"`, `"low tide"`, `"Low tide "`, `"Low\ tide"`, `""`, `"`)
+  expect mistakes_under("whitby", "text 4 {quote} =") == [`2: on the page, text 4 is "Low tide"`]
+}
+
+table Piece | text: Str {
+  letter    | "n"
+  backslash | "\\"
+  quote     | "\""
+  line_feed | "\n"
+  line_end  | "\r"
+  tab       | "\t"
+  equals    | " = "
+}
+
+type Pieces = List<Piece> where it.size <= 3
+
+fn page_saying(pieces: [Piece]) -> NamedPage {
+  NamedPage("page", page_of([text(pieces.map(piece => piece.text).join(""), at(0, 0, 9, 9))]))
+}
+
+test "a form fits its own wording, and no other" (pieces: Pieces, others: Pieces) {
+  file = Form.of([page_saying(pieces)]).text
+  expect parse(file, [page_saying(pieces)]) succeeds
+  if others != pieces {
+    expect parse(file, [page_saying(others)]) fails BadAnswers { .. }
+  }
+}
+
+test "a caption that's grouped with a single photo takes no other answer" {
+  line = `text 1 "Three tiers" = `
+  expect mistakes_under("wedding", line + each("", "2")) == []
+  expect mistakes_under("wedding", line + each("1", "2 3", "title", "none"))
+    == ["2: the text is grouped with photo 2, so it has to stay there"]
+}
+
+test "every bad line is reported, except under a page that isn't in this run" {
+  expect mistakes("""
+    photo 1 "pier"
+    text 2 "August" =
+    page "whitby"
+    photo 1 "pier"
+    photo 1 "pier"
+    text 2 "July" = 1
+
+    page "./whitby"
+    text 9 "August" = 9
+    nonsense
+    page harbor
+    text 1 "Whitby" =
+    page "whitby"
+    text 2 "August" =
+    text 3 "August" = 1
+    """)
+    == [
+      "1: it comes before any page",
+      "2: it comes before any page",
+      "5: it repeats photo 1",
+      `6: on the page, text 2 is "August"`,
+      "8: it doesn't name a page in this run, in quotes, as its heading does",
+      "11: it doesn't name a page in this run, in quotes, as its heading does",
+      "13: it repeats a page",
+      "14: it repeats text 2",
+    ]
+}
+
+test "a name that two pages share is refused" {
+  twins = [NamedPage("twin", whitby_page()), NamedPage("twin", whitby_page())]
+  _ = parse(`page "twin"`, twins) catch e {
+    expect e.lines == [BadLine { number: 1, reason: "two pages in this run have that name" }]
+    return
+  }
+
+  panic("it was accepted")
+}
+
+test "only a comment may be in another encoding" {
+  expect mistakes(concat(["# Zo", [0xeb], "\npage \"lawn\"\nphoto 1 \"Zo", [0xeb], "\""]))
+    == ["3: it isn't saved as UTF-8"]
+}
+
+test "a form with only carriage returns isn't taken for one comment" {
+  expect mistakes("# Mine\rpage \"whitby\"\rtext 2 \"August\" = 1\r")
+    == ["1: it runs on into a text, after a carriage return with no line feed"]
+  expect mistakes("# Mine\rand yours\n# text 2 \"August\" = 1\n") == []
+}
