@@ -58,6 +58,11 @@ pub fn NamedPage.new(take file_name: Text, take page: Page) -> NamedPage {
   NamedPage { file_name, page }
 }
 
+pub spec fn are_answers_for(pages: [NamedPage], answers: [Answers]) -> Bool {
+  answers.size == pages.size
+    and every at, named in pages { can_follow_all(named.page.objects, answers[at]) }
+}
+
 // A page with its sheet. Only these can be written to an album, so arrange's rules hold for all of
 // it.
 pub type Chapter {
@@ -79,11 +84,14 @@ pub fn Chapter.new(take named: NamedPage, take answers: Answers = Map()) -> Chap
   Chapter { file_name, page, answers, sheet }
 }
 
-pub fn chapters_of(take pages: List<NamedPage>) -> List<Chapter> {
-  claim result.size == pages.size and every at, named in pages { result[at].page == named.page }
+pub fn chapters_of(take pages: List<NamedPage>, answers: [Answers]) -> List<Chapter> {
+  proved require are_answers_for(pages, answers)
+  claim result.size == pages.size and every at, named in pages {
+    result[at].page == named.page and identical(result[at].answers, answers[at])
+  }
 
   var chapters = List<Chapter>()
-  for named in take pages { chapters.push(Chapter(named)) }
+  for at, named in take pages { chapters.push(Chapter(named, answers[at])) }
   chapters
 }
 

@@ -1,6 +1,7 @@
 // Reads a filled-in form, and checks each of its lines against the pages.
 import ./album {
-  Answer, Answers, Caption, NamedPage, can_follow, can_follow_all, captions_of, photos_in_order,
+  Answer, Answers, Caption, NamedPage, are_answers_for, can_follow, can_follow_all, captions_of,
+  photos_in_order,
 }
 import ./form { photo_name, quoted }
 import ./grouping { photos_grouped_with }
@@ -17,10 +18,7 @@ type Mistake { reason: Text }
 pub fn parse(file: [u8], pages: [NamedPage]) -> List<Answers> {
   // Whatever the file says, an answer only names photos of its page, and leaves a caption that's
   // grouped with a single photo there.
-  claim if succeeds {
-    result.size == pages.size
-      and every at, named in pages { can_follow_all(named.page.objects, result[at]) }
-  }
+  claim if succeeds { are_answers_for(pages, result) }
 
   var listings = pages.map(named => Listing.of(named))
   var contents = Contents.of(pages), bad = List<BadLine>()

@@ -19,7 +19,7 @@ fn mistakes(file: [u8]) -> List<Text> {
 fn mistakes_under(name: Str, line: Str) -> List<Text> { mistakes("page \"{name}\"\n{line}\n") }
 
 test "an empty file or an untouched form has no answers" {
-  file = each("", "\u{feff}", Form.of(pages()).text)
+  file = each("", "\u{feff}", Form.of(pages(), List.filled(4, Answers())).text)
   expect parse(file, pages()).map(answers => answers.size) == [0, 0, 0, 0]
 }
 
@@ -99,7 +99,7 @@ fn page_saying(pieces: [Piece]) -> NamedPage {
 }
 
 test "a form fits its own wording, and no other" (pieces: Pieces, others: Pieces) {
-  file = Form.of([page_saying(pieces)]).text
+  file = Form.of([page_saying(pieces)], [Map()]).text
   expect parse(file, [page_saying(pieces)]) succeeds
   if others != pieces {
     expect parse(file, [page_saying(others)]) fails BadAnswers { .. }

@@ -1,5 +1,5 @@
 // Writes the form, which lists each page's photos and text with room for an answer.
-import ./album { NamedPage, captions_of, photos_in_order }
+import ./album { Answer, Answers, NamedPage, captions_of, photos_in_order }
 import ./mats { Mats }
 import ./page { Object }
 import ./pairing { Home, home_of }
@@ -9,13 +9,16 @@ const instructions = "# After each = put photo numbers, title or none, or leave 
 
 pub type Form { pub readonly text: Text, pub readonly open_questions: Int }
 
-pub fn Form.of(pages: [NamedPage]) -> Form {
+// Carries over the answers that each page already has.
+pub fn Form.of(pages: [NamedPage], answers: [Answers]) -> Form {
+  require answers.size == pages.size
+
   var form = Form { text: instructions, open_questions: 0 }
-  for named in pages { form.add_page(named) }
+  for at, named in pages { form.add_page(named, answers[at]) }
   form
 }
 
-fn Form.add_page(edit self, named: NamedPage) {
+fn Form.add_page(edit self, named: NamedPage, answers: Answers) {
   page = named.page
   @text.add("\npage {quoted(named.file_name)}\n")
 
@@ -29,9 +32,12 @@ fn Form.add_page(edit self, named: NamedPage) {
   mats = Mats.of(page, visible)
   for at, caption in captions_of(page.objects) {
     home = home_of(page, visible, mats, caption.index)
-    if home is :one_of(_) { @open_questions += 1 }
+    answer = answers.get(caption.index)
+    if home is :one_of(_) and answer is none { @open_questions += 1 }
     @text.add("# {comment(home, photo_numbers)}\n")
-    @text.add("text {at + 1} {quoted(caption.wording)} =\n")
+    @text.add("text {at + 1} {quoted(caption.wording)} =")
+    if answer is some(given) { @text.add(" {answer_text(given, photo_numbers)}") }
+    @text.add("\n")
   }
 }
 
@@ -45,6 +51,15 @@ fn comment(home: Home, photo_numbers: Map<Int, Int>) -> Text {
       "Question: {names[..last].join(", ")} or {names[last]}?"
     }
     :no_photo => "By itself"
+  }
+}
+
+fn answer_text(answer: Answer, photo_numbers: Map<Int, Int>) -> Text {
+  match answer {
+    :photo(photo) => "{photo_numbers[photo]}"
+    :several(photos) => numbers_of(photos, photo_numbers).map(number => "{number}").join(" ")
+    :title => "title"
+    :no_photo => "none"
   }
 }
 

@@ -1,11 +1,13 @@
-// caption-rescue PAGE... [--form] [--out FILE]
+// caption-rescue PAGE... [--form] [--answers FILE] [--out FILE]
 //
 // Turns scrapbook pages into an album, or into a form for correcting it. It exits with 1 if a page
-// can't be used, with 2 for a wrong command line, and with 3 if the output can't be written.
+// or the answers can't be used, with 2 for a wrong command line, and with 3 if the output can't be
+// written.
 import cli
 import io
 import system
-import ./album { Chapter, NamedPage }
+import ./album { Answers, NamedPage, are_answers_for }
+import ./answers { BadAnswers }
 import ./cross_check { Disagreement }
 import ./form { Form }
 import ./loader { Damage }
@@ -17,12 +19,15 @@ type PageFiles = List<cli.File> where it.size > 0
 
 // Makes an album of scrapbook pages, with each caption beside its photo.
 data Options {
-  pages: PageFiles,  // the saved pages, in the order to show them
-  form: Bool,        // write a form for your answers, instead of the album
-  out: cli.File?,    // save the album or the form here, instead of printing it
+  pages: PageFiles,    // the saved pages, in the order to show them
+  form: Bool,          // write a form for your answers, instead of the album
+  answers: cli.File?,  // follow the answers in this form
+  out: cli.File?,      // save the album or the form here, instead of printing it
 }
 
-Options is cli.Cli { pages as "PAGE", out as "-o --out FILE" }
+Options is cli.Cli {
+  pages as "PAGE", answers as "--answers FILE", out as "-o --out FILE"
+}
 
 // The album has a chapter for each file that's named, in order. No page gets into it unless the old
 // loader read exactly the same from that file. That every repeated name is found is only tested.
@@ -34,6 +39,19 @@ claim before render.write_album(chapters, _) {
   }
 }
 
+// The album's answers are all those that were parsed from the file that's named, or else there are
+// none.
+claim before render.write_album(chapters, _) {
+  any cli.read<Options>(_, _, _, _, _) returned options {
+    any read_answers(file, _) returned found {
+      identical(file, options.answers)
+        and found is some(parsed)
+        and parsed.size == chapters.size
+        and every at, chapter in chapters { identical(chapter.answers, parsed[at]) }
+    }
+  }
+}
+
 // It's never written twice.
 claim before render.write_album(_, _) { not render.write_album called }
 
@@ -42,6 +60,15 @@ claim never uses files except [files.read, io.save_or_print]
 
 claim before io.save_or_print(target, _) {
   if target is some(path) { last is_scrapbook_page(path) returned false }
+}
+
+// Nor is it saved over the answers that are being read.
+claim before io.save_or_print(target, _) {
+  any cli.read<Options>(_, _, _, _, _) returned options {
+    if target is some(path) and options.answers is some(file) {
+      last io.is_same_file(first, second) returned false and first == path and second == file.path()
+    }
+  }
 }
 
 // A form replaces no regular file.
@@ -150,6 +177,34 @@ fn read_pages(files: [cli.File]) -> List<NamedPage> {
   pages
 }
 
+// If the answers can't be used, this says why and returns none.
+fn read_answers(file: cli.File?, pages: [NamedPage]) -> List<Answers>? {
+  claim if result is some(found) { are_answers_for(pages, found) }
+  claim if result is some(found) and file is some(named) {
+    any io.read(from, _) returned contents {
+      from == named.path() and any answers.parse(given, _) returned parsed {
+        given == contents and identical(parsed, found)
+      }
+    }
+  }
+
+  claim if file is none {
+    result is some(found) and found.all(given => given.is_empty())
+  }
+
+  named = file else return List.filled(pages.size, Answers())
+  answers.parse(io.read(named.path()), pages) catch e {
+    match e {
+      io.Error(error) => complain(error.unquoted())
+      BadAnswers(bad) => for line in bad.lines {
+        complain("{named}: line {line.number}: {line.reason}")
+      }
+    }
+
+    return none
+  }
+}
+
 spec fn found_no_file(path: Path) -> Bool {
   any io.stat(asked) returned found {
     asked == path and not (found is some(entry) and entry.kind is :file)
@@ -178,28 +233,42 @@ fn is_regular_file(path: Path) -> Bool {
 // The reasons why nothing may be saved at --out.
 table Clash     | message: Str {
   page          | "--out names a scrapbook page"
+  answers       | "--out names the answers that are being read"
   existing_file | "--out names an existing file, which a form never replaces"
 }
 
-fn deliver(options: Options, fill: fn(fn([u8]) fails io.Error) fails io.Error) {
-  out = options.out?.path()
-  if out is some(path) {
-    if options.form and is_regular_file(path) { fail Clash.existing_file }
-    if is_scrapbook_page(path) { fail Clash.page }
+fn Clash.report(self) -> u8 {
+  io.report(2, "caption-rescue: {system.unquoted_line(@message)}")
+}
+
+// Fails if saving the output would lose answers, or a form that may hold some.
+fn protect_answers(options: Options) {
+  out = options.out else return
+  if options.answers is some(file) and io.is_same_file(out.path(), file.path()) {
+    fail Clash.answers
   }
 
+  if options.form and is_regular_file(out.path()) { fail Clash.existing_file }
+}
+
+fn deliver(options: Options, fill: fn(fn([u8]) fails io.Error) fails io.Error) {
+  protect_answers(options)
+  out = options.out?.path()
+  if out is some(path) and is_scrapbook_page(path) { fail Clash.page }
   io.save_or_print(out, fill)
 }
 
 // Returns how many questions the album has, or would have.
-fn write_output(options: Options, take pages: List<NamedPage>) -> Int {
+fn write_output(options: Options, take pages: List<NamedPage>, given: [Answers]) -> Int {
+  proved require are_answers_for(pages, given)
+
   if options.form {
-    form = Form.of(pages)
+    form = Form.of(pages, given)
     deliver(options, add => add(form.text))
     return form.open_questions
   }
 
-  chapters = album.chapters_of(pages)
+  chapters = album.chapters_of(pages, given)
   deliver(options, add => render.write_album(chapters, add))
   chapters.sum(chapter => chapter.sheet.questions.size)
 }
@@ -211,6 +280,13 @@ fn agreement(pages: [NamedPage]) -> Text {
 
 fn main() -> u8 {
   options = cli.read<Options>("caption-rescue") catch e { return cli.report(e) }
+
+  // A wrong --out is refused before the slow work. deliver checks again, and reports a failure to
+  // look.
+  protect_answers(options) catch e {
+    if e is Clash(clash) { return clash.report() }
+  }
+
   output = if options.form { "form" } else { "album" }
   files = distinct_files(options.pages)
   pages = read_pages(files)
@@ -219,10 +295,15 @@ fn main() -> u8 {
     return 1
   }
 
+  given = read_answers(options.answers, pages) else {
+    complain("no {output} was written, since the answers can't be followed")
+    return 1
+  }
+
   agreed = agreement(pages)
-  questions = write_output(options, pages) catch e {
+  questions = write_output(options, pages, given) catch e {
     return match e {
-      Clash(clash) => io.report(2, "caption-rescue: {system.unquoted_line(clash.message)}")
+      Clash(clash) => clash.report()
       io.Error(error) => io.report(3, "caption-rescue: the {output} couldn't be written: {error}")
     }
   }

@@ -4,7 +4,7 @@ import server/scenarios {
   run_command, write_file,
 }
 import ./old_program { OldProgram }
-import ./test_pages { RefusesAll, at, page_of, text, varied_page, whitby_page }
+import ./test_pages { RefusesAll, at, page_of, text, varied_page, wedding_page, whitby_page }
 
 fn with_pages(scene: fn()) {
   summer = OldProgram.save(varied_page())
@@ -144,7 +144,7 @@ test "at least one page has to be named" with scenarios {
 
 test "a form is printed or saved in place of the album" with scenarios {
   with_pages(() => {
-    stdout = Form.of([NamedPage("./p0.scb", whitby_page())]).text
+    stdout = Form.of([NamedPage("./p0.scb", whitby_page())], [Map()]).text
     stderr = "The old loader agrees about 7 objects on 1 page. The album has 2 questions.\n"
     expect run_command("./p0.scb p0.scb --form") == CommandResult { stdout, stderr }
     expect run_command("./p0.scb --form --out form.txt") == CommandResult { stderr }
@@ -168,4 +168,176 @@ test "a form replaces no file, even an empty one" with scenarios {
 
 test "whatever fails, a form is whole or missing" with scenarios {
   with_pages(() => check_all_or_nothing("p0.scb --form -o form.txt"))
+}
+
+test "an untouched form changes nothing" with scenarios {
+  with_pages(() => {
+    pages = "summer.scb p0.scb winter.scb"
+    expect run_command("{pages} --form --out answers.txt").exit_code == 0
+    expect run_command("{pages} --answers answers.txt") == run_command(pages)
+  })
+}
+
+// Returns what follows the album's title, without its tags, with a | between lines.
+fn words_of(source: Str) -> Text {
+  body = source.cut_text("</h1>").1 else panic("an album has a title")
+  body.lines()
+    .map(line => line.split('<').map(part => part.cut('>').1 else part).join(""))
+    .filter(line => not line.is_empty())
+    .join("|")
+}
+
+test "answered questions disappear, and the rest are renumbered and recounted" with scenarios {
+  with_pages(() => {
+    write_file(
+      "answers.txt",
+      """
+        page "p0.scb"
+        text 1 "Whitby & <us>" = none
+        text 2 "August" = 2
+        text 3 "August" =
+        text 5 "Ticket stub" = 1
+        """,
+    )
+    run = run_command("p0.scb --answers answers.txt")
+    expect run.stderr
+      == "The old loader agrees about 7 objects on 1 page. The album has 1 question.\n"
+    expect words_of(run.stdout)
+      == "Page 1 has 1 question for you.|Page 1 p0.scb|Photo 1: pier|Ticket stub|Photo 2: beach|August|"
+        + "Low tide|Question 1. Does this describe photo 1 or photo 2?|August|"
+        + "Also written on this page|Whitby &amp; &lt;us&gt;"
+  })
+}
+
+test "any photo on the page will do, and each page gets its own answers" with scenarios {
+  wedding = OldProgram.save(wedding_page())
+  with_pages(() => {
+    write_file("p1.scb", wedding)
+    write_file(
+      "answers.txt",
+      """
+        page "p1.scb"
+        text 1 "Three tiers" = 2
+        text 2 "Cut from my dress" = 1
+        text 3 "The cake" = 2
+        text 4 "The first try" = 4
+        page "winter.scb"
+        text 1 "Snow" = title
+        """,
+    )
+    expect words_of(run_command("winter.scb p1.scb --answers answers.txt").stdout)
+      == "There are no questions to answer.|Page 1 winter.scb|Snow|Page 2 p1.scb|"
+        + "Photo 1: mat|Cut from my dress|Photo 2: cake|Three tiers|The cake|Photo 3: wedding|"
+        + "Photo 4: blurry, which was completely hidden on the page|The first try"
+  })
+}
+
+test "every bad line is named, and nothing is written" with scenarios {
+  (options, output) = each(("", "album"), ("-o album.html", "album"), ("--form -o new.txt", "form"))
+  wedding = OldProgram.save(wedding_page())
+  with_pages(() => {
+    write_file("p1.scb", wedding)
+    write_file(
+      "answers.txt",
+      """
+        page "p1.scb"
+        text 3 "The cake" = 5
+
+        text 1 "Three tiers" = 2 3
+        page "p0.scb"
+        text 2 "August" = 1
+        text 4 "High tide" =
+        """,
+    )
+    expect run_command("p0.scb p1.scb --answers answers.txt {options}") == CommandResult {
+      exit_code: 1,
+      stderr: """
+        caption-rescue: answers.txt: line 2: the page has no photo 5
+        caption-rescue: answers.txt: line 4: the text is grouped with photo 2, so it has to stay there
+        caption-rescue: answers.txt: line 7: on the page, text 4 is "Low tide"
+        caption-rescue: no {output} was written, since the answers can't be followed
+
+        """,
+    }
+
+    expect read_file("album.html") == "old album" and read_file("new.txt") is none
+  })
+}
+
+test "answers that can't be read stop the album" with scenarios {
+  (file, reason) = each(("gone.txt", "no such file or folder"), ("list.txt", "access is denied"))
+  with_pages(() => {
+    main_host().edit_disk(disk => disk.denied = ["list.txt"])
+    expect run_command("p0.scb --answers {file} -o album.html") == CommandResult {
+      exit_code: 1,
+      stderr: """
+        caption-rescue: {file}: {reason}
+        caption-rescue: no album was written, since the answers can't be followed
+
+        """,
+    }
+
+    expect read_file("album.html") == "old album"
+  })
+}
+
+test "the answers are never overwritten, even if they're bad" with scenarios {
+  written = each("page \"p0.scb\"\ntext 2 \"August\" = 1\n", "nonsense")
+  options = each("--out ./answers.txt", "--form --out answers.txt")
+  with_pages(() => {
+    write_file("answers.txt", written)
+    expect run_command("p0.scb {options} --answers answers.txt") == CommandResult {
+      exit_code: 2,
+      stderr: "caption-rescue: --out names the answers that are being read\n",
+    }
+
+    expect read_file("answers.txt") == written
+  })
+}
+
+test "whatever fails, the album is the old one or the answered one" with scenarios {
+  with_pages(() => {
+    write_file("answers.txt", "page \"p0.scb\"\ntext 2 \"August\" = 1\n")
+    check_all_or_nothing("p0.scb --answers answers.txt -o album.html")
+  })
+}
+
+test "a new form carries the answers over, and has room for a new page's" with scenarios {
+  with_pages(() => {
+    write_file(
+      "answers.txt",
+      """
+        page "p0.scb"
+        text 5 "Ticket stub" =2
+        text 2 "August" = 2, 1
+        text 1 "Whitby & <us>" = title
+        text 4 "Low tide" = none
+        """,
+    )
+    expect run_command("p0.scb winter.scb --form --answers answers.txt") == CommandResult {
+      stdout: """
+        # After each = put photo numbers, title or none, or leave it empty.
+
+        page "p0.scb"
+        photo 1 "pier"
+        photo 2 "beach"
+        # With photo 1
+        text 1 "Whitby & <us>" = title
+        # Question: photo 1 or photo 2?
+        text 2 "August" = 1 2
+        # Question: photo 1 or photo 2?
+        text 3 "August" =
+        # With photo 2
+        text 4 "Low tide" = none
+        # By itself
+        text 5 "Ticket stub" = 2
+
+        page "winter.scb"
+        # By itself
+        text 1 "Snow" =
+
+        """,
+      stderr: "The old loader agrees about 8 objects on 2 pages. The album has 1 question.\n",
+    }
+  })
 }
