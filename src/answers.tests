@@ -1,5 +1,10 @@
+import html
+import ./album { Chapter }
 import ./form { Form }
-import ./test_pages { at, harbor_page, lawn_page, page_of, text, wedding_page, whitby_page }
+import ./render
+import ./test_pages {
+  Sketch, at, harbor_page, lawn_page, page_of, sketched_page, text, wedding_page, whitby_page,
+}
 
 fn pages() -> List<NamedPage> {
   [
@@ -162,4 +167,105 @@ test "a form with only carriage returns isn't taken for one comment" {
   expect mistakes("# Mine\rpage \"whitby\"\rtext 2 \"August\" = 1\r")
     == ["1: it runs on into a text, after a carriage return with no line feed"]
   expect mistakes("# Mine\rand yours\n# text 2 \"August\" = 1\n") == []
+}
+
+// The rest goes the whole round on generated pages, by reading only the form and the album.
+type Pick = Int where 0 <= it <= 5
+type Reply = nothing | title | by_itself | numbers(first: Pick, more: List<Pick>)
+
+// Returns each wording in the album's order, with its place: the class or the name of the tag that
+// begins that, and the numbers of its photos.
+fn places_in(album: Str) -> List<(Text, Text)> {
+  var found = List<(Text, Text)>(), kind = "", photos = List<Text>(), is_in_wording = false
+  for token in html.tokens(album) {
+    match token {
+      :start(tag) => {
+        if tag.name is "figure" | "div" | "h3" {
+          kind = tag.get("class") else tag.name
+          photos.clear()
+        }
+
+        link = tag.get("id") else tag.get("href") else ""
+        if link.cut_text("-photo-").1 is some(number) { photos.push(number) }
+        is_in_wording = tag.get("class") == "wording"
+        if is_in_wording { found.push(("", place(kind, photos))) }
+      }
+      :end(_) => is_in_wording = false
+      :text(words) => if is_in_wording { found[found.size - 1].0.add(words) }
+      :comment(_) => {}
+    }
+  }
+
+  found
+}
+
+fn place(kind: Str, photos: [Text]) -> Text { "{kind} {photos.join(" ")}" }
+
+// Where the album has a text with this comment, if it has no answer.
+fn place_by_comment(comment: Str) -> Text {
+  photos = comment.split_in(ascii_set(" ,?")).filter(is_number).map(word => copy word)
+  place(
+    if photos.is_empty() { "h3" } else if photos.size == 1 { "figure" } else { "question" },
+    photos,
+  )
+}
+
+// Returns the reply as a form writes it, and the place that it asks for.
+fn spelled_out(reply: Reply, photo_count: Int) -> (Text, Text)? {
+  match reply {
+    :nothing => none
+    :title => ("title", place("wording", []))
+    :by_itself => ("none", place("h3", []))
+    :numbers(first, more) => {
+      if photo_count == 0 { return none }
+      picks = Set.of((more + [first]).map(pick => pick % photo_count + 1))
+      photos = picks.keys().sorted().map(number => "{number}")
+      (photos.join(" "), place(if photos.size == 1 { "figure" } else { "shared" }, photos))
+    }
+  }
+}
+
+test "every answer is followed and carried over, and no other text moves" (
+  parts: List<(Sketch, Reply)>,
+) {
+  named = NamedPage("page", sketched_page(parts.map(part => part.0)))
+  lines = Form.of([named], [Map()]).text.lines().map(line => copy line)
+  photo_count = lines.count(line => line.starts_with("photo "))
+  var filled = "", expected = List<(Text, Text)>(), is_allowed = true
+  for position, line in lines {
+    filled.add(line)
+    if line.starts_with("text ") {
+      comment = lines[position - 1]
+      var wanted = place_by_comment(comment)
+      if spelled_out(parts[expected.size].1, photo_count) is some((written, asked)) {
+        if comment.starts_with("# Grouped") and asked != wanted { is_allowed = false }
+        filled.add(" {written}")
+        wanted = asked
+      }
+
+      quote = line.split('"').get(1) else panic("a text line has a quote")
+      expected.push((quote.replace(`\t`, "\t").replace(`\r`, "\r").replace(`\n`, "\n"), wanted))
+    }
+
+    filled.add("\n")
+  }
+
+  if not is_allowed {
+    expect parse(filled, [named]) fails BadAnswers { .. }
+    return
+  }
+
+  given = parse(filled, [named])
+  expect Form.of([named], given).text == filled
+
+  // Sorting is stable, so this also compares the order within each place.
+  source = render.whole_album([Chapter(named, given[0])]).into_text() else panic("it's UTF-8")
+  found = places_in(source)
+  expect found.size == parts.count(part => part.0.kind is :text | :blank_text)
+  expect found.sorted_by(section_of) == expected.sorted_by(section_of)
+}
+
+// All questions are in one place, as are all shared captions, but each figure is its own.
+fn section_of(item: (Text, Text)) -> Text {
+  if item.1.starts_with("figure") { item.1 } else { item.1.cut(' ').0 }
 }
