@@ -239,6 +239,9 @@ pub fn arrange(page: Page, answers: Answers = Map()) -> Sheet {
   claim passes_over_mats(page, answers, result)
   claim lists_each_photo(page, result.entries)
 
+  // The photos are numbered as they are in the form.
+  claim result.entries.map(entry => entry.photo) == photos_in_order(page.objects)
+
   visible = visible_photos(page)
   mats = Mats.of(page, visible)
   captions = captions_of(page.objects)
@@ -284,10 +287,18 @@ pub fn arrange(page: Page, answers: Answers = Map()) -> Sheet {
     invariant keeps_groups_together(page.objects, answers, sheet)
     invariant passes_over_mats(page, answers, sheet)
     invariant lists_each_photo(page, sheet.entries)
+    invariant sheet.entries.map(entry => entry.photo) == photos_in_order(page.objects)
 
     match answers.get(next.index) {
       some(answer) => sheet.follow(next, answer)
       none => sheet.place(next, home_of(page, visible, mats, next.index))
+    }
+
+    // Both ways leave a caption with the single photo that it's grouped with.
+    prove every photo: Int {
+      if is_grouped_with_only(page.objects, next.index, photo) {
+        sheet.entries.any(entry => entry.photo == photo and entry.captions.has(next))
+      }
     }
   }
 

@@ -39,6 +39,15 @@ claim before render.write_album(chapters, _) {
   }
 }
 
+// The same goes for the pages of a form.
+claim before Form.of(pages, _) {
+  any distinct_files(named) returned files {
+    is_command_line(named)
+      and pages.size == files.size
+      and every at, file in files { loaders_agree(file, pages[at].page) }
+  }
+}
+
 // The album's answers are all those that were parsed from the file that's named, or else there are
 // none.
 claim before render.write_album(chapters, _) {

@@ -9,8 +9,8 @@ import ./contents {
 }
 import ./page { Object, Photo }
 import ./reading {
-  heading_marks, is_plain, is_whole, marks, marks_join, marks_of_list, one_mark, paragraph_marks,
-  reads_as,
+  box_marks, heading_marks, is_plain, is_whole, marks, marks_join, marks_of_list, one_mark,
+  paragraph_marks, reads_as,
 }
 
 const style: Html = embed "style.html"
@@ -87,9 +87,7 @@ fn section(page_number: Int, chapter: Chapter) -> Html {
   joined([
     heading(page_number, chapter.file_name),
     titles(chapter.sheet.titles),
-    "<div class=\"photos\">\n",
-    figures(page_number, chapter.page.objects, chapter.sheet.entries),
-    "</div>\n",
+    photo_grid(page_number, chapter.page.objects, chapter.sheet.entries),
     shared_captions(page_number, chapter.sheet.shared_captions, photo_numbers),
     questions(page_number, chapter.sheet, photo_numbers),
     other_text(chapter.sheet.other_text),
@@ -120,6 +118,15 @@ fn page_title(caption: Caption) -> Html {
   }
 
   "<h3 class='wording' dir='auto'>{caption.wording}</h3>\n"
+}
+
+fn photo_grid(page_number: Int, objects: [Object], entries: [Entry]) -> Html {
+  claim reads_as(
+    result,
+    range_list(0, entries.size).flat_map(at => entry_marks(objects, entries, at)),
+  )
+
+  joined(["<div class=\"photos\">\n", figures(page_number, objects, entries), "</div>\n"])
 }
 
 fn figures(page_number: Int, objects: [Object], entries: [Entry]) -> Html {
@@ -206,7 +213,7 @@ fn shared_caption(page_number: Int, item: SharedCaption, photo_numbers: Map<Int,
   note: Html = "<p class='note'>About {links}:</p>\n"
   prove is_plain(note.text())
   start: Html = "<div class=\"shared\">\n"
-  prove reads_as(start, [:shared_caption]) by { one_mark(start.text()) }
+  prove reads_as(start, [:shared_caption]) by { box_marks() }
   joined([start, note, wording(item.caption), "</div>\n"])
 }
 
@@ -233,7 +240,7 @@ fn ask(page_number: Int, number: Int, question: Question, photo_numbers: Map<Int
   asking: Html = "<p><b>Question {number}.</b> Does this describe {choices}?</p>\n"
   prove is_plain(asking.text())
   start: Html = "<div class=\"question\">\n"
-  prove reads_as(start, [:question]) by { one_mark(start.text()) }
+  prove reads_as(start, [:question]) by { box_marks() }
   joined([start, asking, wording(question.caption), "</div>\n"])
 }
 

@@ -41,13 +41,29 @@ spec fn has_one_mark(html: [u8]) -> Bool {
         }
 }
 
+proof fn words_end_inside(html: [u8], start: Int, rest: [u8]) {
+  require 0 <= start <= html.size, html[start..].has('<')
+  claim (html + rest)[start..].cut('<').0 == html[start..].cut('<').0
+
+  prove (html + rest)[start..] == html[start..] + rest
+}
+
+proof fn same_mark_then(html: [u8], rest: [u8]) {
+  require has_one_mark(html)
+  claim mark_at_start(html + rest) == mark_at_start(html)
+
+  if html.starts_with(label_tag) { words_end_inside(html, label_tag.size, rest) }
+  if html.starts_with(title_tag) { words_end_inside(html, title_tag.size, rest) }
+  if html.starts_with(wording_tag) { words_end_inside(html, wording_tag.size, rest) }
+}
+
 proof fn one_mark_then(html: [u8], rest: [u8]) {
   require has_one_mark(html)
   claim marks(html + rest) == mark_at_start(html) + marks(rest)
 
   plain_is_skipped(html[1..], rest)
   prove (html + rest)[1..] == html[1..] + rest
-  prove mark_at_start(html + rest) == mark_at_start(html)
+  same_mark_then(html, rest)
 }
 
 pub proof fn one_mark(html: [u8]) {
@@ -56,6 +72,18 @@ pub proof fn one_mark(html: [u8]) {
   claim is_whole(html) and marks(html) == mark_at_start(html)
 
   one_mark_then(html, [])
+}
+
+pub proof fn box_marks() {
+  spec shared_start = "<div class=\"shared\">\n".bytes
+  spec question_start = "<div class=\"question\">\n".bytes
+  claim is_whole(shared_start) and marks(shared_start) == [:shared_caption]
+  claim is_whole(question_start) and marks(question_start) == [:question]
+
+  prove mark_at_start(shared_start) == [:shared_caption]
+  prove mark_at_start(question_start) == [:question]
+  one_mark(shared_start)
+  one_mark(question_start)
 }
 
 pub proof fn paragraph_marks(words: [u8]) {
