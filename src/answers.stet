@@ -23,9 +23,6 @@ pub fn parse(file: [u8], pages: [NamedPage]) -> List<Answers> {
   var listings = pages.map(named => Listing.of(named))
   var contents = Contents.of(pages), bad = List<BadLine>()
   for at, line in lines_of(file) {
-    invariant listings.size == pages.size
-    invariant every position, named in pages { listings[position].named.page == named.page }
-
     {
       if line.starts_with("#") {
         check_comment(line)

@@ -135,6 +135,8 @@ pub fn Mats.replace(self, page: Page, caption: Int, grouped: [Int], photos: [Int
   var is_done = List.filled(@framed.size, false), waiting = copy photos, pictures = List<Int>()
   while waiting.pop() is some(photo) {
     invariant is_done.size == page.objects.size
+
+    // A photo that's done is among the pictures just once, unless it's a mat.
     invariant every last: Int {
       pictures.count_of(last)
         == Int(0 <= last < is_done.size and is_done[last] and not is_mat_for(page, caption, last))

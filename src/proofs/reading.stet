@@ -44,8 +44,6 @@ spec fn has_one_mark(html: [u8]) -> Bool {
 proof fn words_end_inside(html: [u8], start: Int, rest: [u8]) {
   require 0 <= start <= html.size, html[start..].has('<')
   claim (html + rest)[start..].cut('<').0 == html[start..].cut('<').0
-
-  prove (html + rest)[start..] == html[start..] + rest
 }
 
 proof fn same_mark_then(html: [u8], rest: [u8]) {
@@ -62,7 +60,6 @@ proof fn one_mark_then(html: [u8], rest: [u8]) {
   claim marks(html + rest) == mark_at_start(html) + marks(rest)
 
   plain_is_skipped(html[1..], rest)
-  prove (html + rest)[1..] == html[1..] + rest
   same_mark_then(html, rest)
 }
 
@@ -80,8 +77,9 @@ pub proof fn box_marks() {
   claim is_whole(shared_start) and marks(shared_start) == [:shared_caption]
   claim is_whole(question_start) and marks(question_start) == [:question]
 
-  prove mark_at_start(shared_start) == [:shared_caption]
   prove mark_at_start(question_start) == [:question]
+
+  // Each is a single tag.
   one_mark(shared_start)
   one_mark(question_start)
 }
@@ -110,8 +108,6 @@ pub proof fn heading_marks(words: [u8]) {
   claim is_whole(title) and marks(title) == [:title(words)]
 
   cut_join(words, '<', "/h3>\n")
-  prove title[1..] == title_tag.bytes[1..] + words + "</h3>\n".bytes
-  prove title[title_tag.size..] == words + ['<'] + "/h3>\n".bytes
   one_mark(title)
 }
 
