@@ -12,8 +12,18 @@ expect_captions() {
   test "$(grep -c '>words<' "$work/album.html")" = "$2"
 }
 
+# Gives the same answer for every text on the last page that was made.
+expect_answered() {
+  "$PROGRAM" "$work/page.scb" --form | sed "s/=\$/= $1/" > "$work/answers.txt"
+  "$PROGRAM" "$work/page.scb" --answers "$work/answers.txt" --out "$work/album.html"
+  test "$(grep -c '>About <' "$work/album.html")" = "$2"
+  "$PROGRAM" "$work/page.scb" --answers "$work/answers.txt" --form | cmp - "$work/answers.txt"
+}
+
 expect_captions rows 32767
+expect_answered '1 32768' 32767
 expect_captions pile 32767
 expect_captions nested 21845
+expect_answered '1 2 21845' 21845
 expect_captions backdrop 32767
 expect_captions mats 32767

@@ -68,6 +68,41 @@ expect_exit 2 "$PROGRAM" --out ./*.scb
 expect_exit 2 "$PROGRAM" seaside.scb --out link.html
 cmp garden.scb original
 
+# This is the round that README.md shows, saved as a Windows editor might.
+expect_exit 0 "$PROGRAM" seaside.scb --form --out form.txt
+{
+  printf '\357\273\277'
+  sed '/1998/s/$/ title/; /best day/s/$/ 1 2/; s/$/\r/' form.txt
+} > answers.txt
+expect_exit 0 "$PROGRAM" seaside.scb garden.scb --answers answers.txt --form --out more.txt
+expect_exit 0 "$PROGRAM" seaside.scb garden.scb --answers more.txt --out answered.html
+expect_text err 'The album has 0 questions.'
+expect_text answered.html "<h3 class='wording' dir='auto'>Whitby, August 1998</h3>"
+expect_text answered.html "About <a href='#page-1-photo-1'>photo 1</a> and <a"
+
+# The answers are safe under any name, and a form replaces no file behind a link.
+cp answers.txt original
+ln answers.txt hard.txt
+ln -s answers.txt soft.txt
+for name in hard.txt soft.txt "$PWD/answers.txt"; do
+  expect_exit 2 "$PROGRAM" seaside.scb --answers answers.txt --out "$name"
+  expect_exit 2 "$PROGRAM" seaside.scb --answers "$name" --out answers.txt
+  expect_exit 2 "$PROGRAM" seaside.scb --form --out "$name"
+done
+expect_exit 2 "$PROGRAM" seaside.scb --answers /dev/stdin --out answers.txt < answers.txt
+cmp answers.txt original
+
+# A pipe isn't a regular file, so a form can go there.
+timeout 60 cat pipe > piped &
+expect_exit 0 timeout 60 "$PROGRAM" seaside.scb --form --out pipe
+wait $!
+cmp piped form.txt
+
+# No bad line goes unreported, however many there are.
+seq 50000 > numbers.txt
+expect_exit 1 "$PROGRAM" seaside.scb --answers numbers.txt
+test "$(grep -c ': line [0-9]*: ' err)" = 50000
+
 expect_exit 1 "$PROGRAM" missing.scb
 expect_text err 'no such file or folder'
 
