@@ -1,6 +1,7 @@
 # Scrapbook Caption Rescue
 Turns saved scrapbook pages into an album with each caption beside its photo. Where a caption could
-describe more than one photo, the album asks. It's a single web page, with the pictures inside it.
+describe more than one photo, the album asks, and you can answer in a form. The album is a single web
+page, with the pictures inside it.
 
 The pages come from an older program, whose C module is in legacy/. Its header describes the format.
 This command has its own loader, and checks every object against the old one, which runs in a sandbox.
@@ -13,11 +14,57 @@ two sample pages, turn them into an album, and open tmp/album.html in a browser:
     (cd tmp && ./make_sample)
     tmp/main tmp/seaside.scb tmp/garden.scb --out tmp/album.html
 
-Without `--out`, it prints the album. It exits with 1 if a page can't be used, with 2 for a wrong
-command line, and with 3 if the album can't be written.
+Without `--out`, it prints the album. It exits with 1 if a page or the answers can't be used, with 2
+for a wrong command line, and with 3 if the album or the form can't be written.
+
+## Answering questions and correcting pairings
+Write a form, to a file that doesn't exist yet:
+
+    tmp/main tmp/seaside.scb --form --out tmp/answers.txt
+
+Open it in a text editor, put your answers after the `=` signs, and save it as UTF-8. The comment above
+each text says where it goes without an answer. This one has two filled in:
+
+    # After each = put photo numbers, title or none, or leave it empty.
+
+    page "tmp/seaside.scb"
+    photo 1 "sandcastle.bmp"
+    photo 2 "sunset.bmp"
+    # By itself
+    text 1 "Whitby, August 1998" = title
+    # With photo 1
+    text 2 "Tom & Zoë's castle" =
+    # Question: photo 1 or photo 2?
+    text 3 "The best day\nof the whole summer" = 1 2
+
+| After the `=` | The text |
+|-|-|
+| nothing | goes where the comment says |
+| `2` | is that photo's caption. Any photo on the page will do |
+| `1 2` or `2, 1` | appears once, after the photos, under "About photo 1 and photo 2:" |
+| `title` | is a heading above the page's photos |
+| `none` | is listed by itself |
+
+A caption that's grouped with a single photo can't be moved. Then make the album:
+
+    tmp/main tmp/seaside.scb --answers tmp/answers.txt --out tmp/album.html
+
+To add pages later, write a new form that carries your answers over. Fill that in, and use it from then on:
+
+    tmp/main tmp/seaside.scb tmp/garden.scb --answers tmp/answers.txt --form --out tmp/answers-2.txt
+    tmp/main tmp/seaside.scb tmp/garden.scb --answers tmp/answers-2.txt --out tmp/album.html
+
+You can leave out or reorder pages and lines, and add comments that begin with `#`. Leave what's before
+each `=` as it is, since it's checked against the page. Every page in the file has to be named on the
+command line, in the same way: `./tmp/seaside.scb` isn't `tmp/seaside.scb`. If any line is bad, each is
+reported by its number, with the reason, and nothing is written.
+
+`--out` can't be the answers that are being read, and a form never replaces a file. Use `--out`, and not
+the shell's `>`: **`> tmp/answers.txt` empties that file before this command starts.**
 
 ## How a caption finds its photo
-Whatever part of a photo hangs over the page's edge is left out of all that's measured here.
+These steps are for text that has no answer. Whatever part of a photo hangs over the page's edge is
+left out of all that's measured here.
 1. **Grouping.** A caption that's grouped with one photo goes to it. If it's grouped with several, only
    those compete, at any distance.
 2. **Reach.** Other text that's more than 40 mm from every photo that can be seen is listed by itself.
@@ -41,16 +88,22 @@ A page doesn't say what's a mat, so step 6 has a limit: it only goes by borders.
 a mat if one on top of it comes within 15 mm of all four edges, and then loses its caption to that one.
 A real mat doesn't count if its picture sticks out or any border is wider, as one usually is when two
 pictures lie side by side, so it can keep the caption. In both cases, a caption that's grouped with just
-the right photo stays there.
+the right photo stays there, and an answer can put any other where it belongs.
 
 ## What's proved
 The numbers are those of the rules in NOTES.md. The proofs are about the album that a run writes. They
-don't say that a run finishes, or that it accepts a page.
+don't say that a run finishes, or that it accepts a page or an answer.
 
-Each page is sorted into a *sheet* (src/album.stet), and on it:
+Each page is sorted into a *sheet* (src/album.stet), and on it, whatever the answers are:
 - **1.** Every piece of text on the page appears exactly once, with its wording unchanged.
-- **2.** A caption grouped with a single photo is with that photo. One grouped with several is with one
-  of those, or in a question that offers no others.
+- **2.** A caption grouped with a single photo is with that photo.
+- **8.** Text that has an answer is just where that says, and is in no question. No other text is a title
+  or is shared by several photos. This starts from the answers as they were read, which is only tested.
+- Every photo is listed once, and is called hidden exactly when nothing of it shows.
+
+Of the text that has no answer:
+- **2.** A caption grouped with several photos is with one of those, or in a question that offers no
+  others.
 - **3.** A photo of which nothing shows on the page has no caption, except one that's grouped with it
   alone. A question only offers it for a caption in its group.
 - **4.** A caption is with a photo only if, by the steps above, it could describe no other. If it could
@@ -60,31 +113,38 @@ Each page is sorted into a *sheet* (src/album.stet), and on it:
 - **7.** A mat never keeps a caption, or is offered for one, unless the caption is grouped with it and
   with none of the pictures that it frames.
 - Text that's blank or has no area on the page is listed by itself, unless it's grouped with a photo.
-- Every photo is listed once, and is called hidden exactly when nothing of it shows.
+- **8.** Its photo or question depends on the page alone, so no answer moves it.
 
 The sheets are then written as HTML (src/render.stet, src/contents.stet):
-- The album's bytes have each sheet's text in order, and no other wording. Each caption is in the figure
-  that has its photo's name, in a question or with the other text, just as on the sheet. That carries
-  rules 1 to 3 to the album.
+- The album's bytes have each sheet's text in order, and no other wording. Each text is a title, in the
+  figure that has its photo's name, shared, in a question or with the other text, just as on the sheet.
+  That carries rules 1 to 3 to the album.
 - Each wording is there as often as it's on its page, and its escaped form decodes to the original.
-- This stops at a small reader, src/reading.stet, which looks for six tags. It's not a browser, and it
+- This stops at a small reader, src/reading.stet, which looks for eight tags. It's not a browser, and it
   knows nothing of styles, pictures or links.
 
 Of the whole command (src/main.stet):
-- **5.** A page gets into the album only if both loaders read exactly that page from the file's bytes.
-  They're compared on every run, and the proof is that no page gets around that.
+- **5.** A page gets into the album or the form only if both loaders read exactly that page from the
+  file's bytes. They're compared on every run, and the proof is that no page gets around that.
 - The album has a page for every file that's left once repeats are dropped, in order, with its own sheet.
   A name is only dropped if the system says that it's the same file as one that's kept.
-- **6.** The album is the only file that's written. It's only saved after a check, made on every run, has
-  found no regular file at `--out`, or one that doesn't begin as a page does. Another program could
-  still put a page there while the album is being written. Nothing checks where a printed album goes, so
-  the shell's `>` or `>>` can still ruin a page.
+- **8.** With `--answers`, an album is only written if that file was read and accepted, and it's made with
+  all the answers that were found there. Without it, there are none.
+- **6.** The album or the form is the only file that's written. It's only saved after checks, made on
+  every run, have found that `--out` isn't the answers file, and that there's no regular file there or,
+  for an album, one that doesn't begin as a page does. Another program could still put a file there
+  during the save. Nothing checks where printed output goes, so the shell's `>` or `>>` can still ruin a
+  page or your answers.
 
 ## What's only tested
 - The gaps and costs, and what counts as a backdrop, against a slow model. Also that for text written on
   a photo, steps 1 to 5 only pick that photo, or one on top of it, unless the text is grouped.
-- The rest of the HTML: each photo's picture, in each of the four formats, the links that name a
-  question's photos, and the stickers. The tests read it with an HTML tokenizer, but not in a browser.
+- What the form says, what each line of the answers means, and that every bad line is reported. One test
+  fills in the forms of generated pages, and reads back the album and the next form.
+- That each place keeps reading order.
+- The rest of the HTML: each photo's picture, in each of the four formats, the links that name the photos
+  of a question or a shared caption, and the stickers. The tests read it with an HTML tokenizer, but not
+  in a browser.
 - The C module, and that sound pages are accepted and read correctly.
 - That a file that's named twice appears only once, in its first place.
 - That the album's bytes, and no others, reach the output, and that the old album is left whole if saving
@@ -93,4 +153,4 @@ Of the whole command (src/main.stet):
   page grows with at least the square of its objects. Four pages with the format's maximum of 65,535
   took up to about 70 seconds each, and a fifth, which is one mat 32,767 layers deep, took 4 minutes
   (slow/fullest_pages.sh). Those aren't the worst. If photos cross like a lattice, it grows with the
-  cube, and 2,000 of them took 10 seconds.
+  cube, and 2,000 of them took 10 seconds. A form takes about as long as its album.
