@@ -98,7 +98,7 @@ Each page is sorted into a *sheet* (src/album.stet), and on it, whatever the ans
 - **1.** Every piece of text on the page appears exactly once, with its wording unchanged.
 - **2.** A caption grouped with a single photo is with that photo.
 - **8.** Text that has an answer is just where that says, and is in no question. No other text is a title
-  or is shared by several photos. This starts from the answers as they were read, which is only tested.
+  or is shared by several photos. Reading the answers from their file is only tested.
 - Every photo is listed once, and is called hidden exactly when nothing of it shows.
 
 Of the text that has no answer:
