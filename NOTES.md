@@ -1,5 +1,12 @@
 # Notes
 
+## Open question
+Should `--skip-hidden` leave out a hidden photo that some text belongs to? Its ticket says to leave out
+hidden photos, but doesn't say what becomes of their text, and rules 1, 2, 4 and 8 still have to hold.
+So for now a hidden photo **stays in the album** if it has a caption (by grouping or by my answer), shares
+one, or is offered in a question. I can free it by answering differently, unless a caption is grouped
+with it alone. Leaving that one out too would take a change to rule 2.
+
 ## Rules that must always hold
 1. Every piece of text, even blank or off the page, appears exactly once in the album, with its wording
    unchanged, whatever I answer.
@@ -14,6 +21,10 @@
    my answer puts it there.
 8. Every answer is followed exactly, or nothing is written. No answer moves any other text, so an
    untouched form changes nothing.
+9. A photo of which any part shows is never left out.
+10. Every photo is either in the album or named in its page's "Left out" note, and never both.
+11. Without `--skip-hidden`, nothing is left out, and neither the album nor the messages speak of it.
+    The form and its messages are the same with the option and without it.
 
 ## Other rules
 - If any page is missing, damaged or read differently by the two loaders, each such page is named and
@@ -27,7 +38,13 @@
 - A question offers every photo that fits, even three or more.
 - Several photos can hide one between them. Stickers and text hide nothing. A photo that's wholly off
   the page is hidden.
-- A hidden photo is still in the album, with a remark that it was hidden.
+- A hidden photo that's in the album has a remark that it was hidden.
+- `--skip-hidden` leaves out each hidden photo that no text belongs to. Even a blank caption keeps one in.
+  No text moves, and the photos that stay keep their order and their numbers.
+- A page that lost photos ends with one note, after any stickers, that names them in order of number. It's
+  still in the album if it lost them all.
+- With `--skip-hidden`, an album's summary ends by counting the photos that were left out, even if that's
+  0. It doesn't count hidden photos that stayed.
 - If a caption's group has several photos and all of them are hidden, its question offers them all.
 - A picture that isn't a JPEG, PNG, GIF or BMP is replaced by a note, and keeps its captions.
 - Stickers are listed by name, and never take a caption.
