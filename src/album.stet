@@ -70,18 +70,69 @@ pub type Chapter {
   pub readonly page: Page,
   pub readonly answers: Answers,
   pub readonly sheet: Sheet,
+  pub readonly left_out: Set<Int>,  // the photos that are only named in the page's note
 }
   claim groups_nest(@page.objects) and no_text_has_a_zero(@page.objects)
   claim can_follow_all(@page.objects, @answers)
   claim arrange(@page, @answers) returns _ and @sheet == arrange(@page, @answers)
+  claim every photo in @left_out { is_spare(@sheet, photo) }
 
-pub fn Chapter.new(take named: NamedPage, take answers: Answers = Map()) -> Chapter {
+pub fn Chapter.new(
+  take named: NamedPage,
+  take answers: Answers = Map(),
+  skip_hidden: Bool = false,
+) -> Chapter {
   proved require can_follow_all(named.page.objects, answers)
   claim result.page == named.page and identical(result.answers, answers)
+  claim leaves_out_as_asked(result, skip_hidden)
 
   NamedPage { file_name, page } = take named
   sheet = arrange(page, answers)
-  Chapter { file_name, page, answers, sheet }
+  left_out = if skip_hidden { spare_photos(sheet) } else { Set<Int>() }
+  Chapter { file_name, page, answers, sheet, left_out }
+}
+
+pub spec fn leaves_out_as_asked(chapter: Chapter, skip_hidden: Bool) -> Bool {
+  every photo: Int {
+    chapter.left_out.has(photo) == (skip_hidden and is_spare(chapter.sheet, photo))
+  }
+}
+
+// Whether it's a hidden photo that the album can do without, since no text belongs to it.
+spec fn is_spare(sheet: Sheet, photo: Int) -> Bool {
+  (any entry in sheet.entries {
+    entry.photo == photo and entry.is_hidden and entry.captions.is_empty()
+  })
+    and (every item in sheet.shared_captions { not item.photos.has(photo) })
+    and (every question in sheet.questions { not question.photos.has(photo) })
+}
+
+fn spare_photos(sheet: Sheet) -> Set<Int> {
+  claim every photo: Int { result.has(photo) == is_spare(sheet, photo) }
+
+  var linked = Set<Int>(), spare = Set<Int>()
+  for item in sheet.shared_captions { linked.extend(item.photos) }
+  for question in sheet.questions { linked.extend(question.photos) }
+  for entry in sheet.entries {
+    if entry.is_hidden and entry.captions.is_empty() and not linked.has(entry.photo) {
+      spare.add(entry.photo)
+    }
+  }
+
+  spare
+}
+
+// Leaving photos out does no harm: nothing that shows is lost, and no text loses a photo that it's
+// grouped with alone, or that its answer names.
+pub proof fn nothing_wanted_is_left_out(chapter: Chapter, photo: Int, caption: Caption) {
+  require chapter.left_out.has(photo)
+
+  spec objects = chapter.page.objects
+  claim is_photo(objects, photo) and is_hidden(chapter.page, photo)
+  claim if is_on_page(objects, caption) { not is_grouped_with_only(objects, caption.index, photo) }
+  claim if is_on_page(objects, caption) and chapter.answers.get(caption.index) is some(answer) {
+    not answer.names(photo)
+  }
 }
 
 pub fn chapters_of(take pages: List<NamedPage>, answers: [Answers]) -> List<Chapter> {
