@@ -9,10 +9,9 @@ part proofs/contents
 // the page.
 pub proof fn each_text_is_there_once(chapter: Chapter, words: [u8]) {
   spec objects = chapter.page.objects
-  claim chapter_marks(objects, chapter.sheet).count(mark => shows(mark, words))
-    == texts_saying(objects, words)
+  claim chapter_marks(chapter).count(mark => shows(mark, words)) == texts_saying(objects, words)
 
-  marks_count(objects, chapter.sheet, words)
+  marks_count(chapter, words)
   listed_count(chapter.page, chapter.sheet, words)
 }
 
@@ -36,17 +35,19 @@ spec fn texts_saying(objects: [Object], words: [u8]) -> Int {
 spec fn says(wording: [u8], words: [u8]) -> Bool { wording.html_escaped() == words }
 
 pub spec fn album_marks(chapters: [Chapter]) -> [Mark] {
-  chapters.flat_map(chapter => chapter_marks(chapter.page.objects, chapter.sheet))
+  chapters.flat_map(chapter => chapter_marks(chapter))
 }
 
 // Each text is a title, in its photo's figure, shared, in a question or under the last heading, as
-// on the sheet.
-pub spec fn chapter_marks(objects: [Object], sheet: Sheet) -> [Mark] {
+// on the sheet. Each photo has a figure if it isn't left out, and is in the last note if it is.
+pub spec fn chapter_marks(chapter: Chapter) -> [Mark] {
+  sheet = chapter.sheet
   title_marks(sheet.titles)
-    + range_list(0, sheet.entries.size).flat_map(at => entry_marks(objects, sheet.entries, at))
+    + range_list(0, sheet.entries.size).flat_map(at => entry_marks(chapter, at))
     + sheet.shared_captions.flat_map(item => shared_marks(item))
     + sheet.questions.flat_map(question => question_marks(question))
     + other_text_marks(sheet.other_text)
+    + left_out_marks(chapter)
 }
 
 pub spec fn title_marks(captions: [Caption]) -> [Mark] {
@@ -55,9 +56,10 @@ pub spec fn title_marks(captions: [Caption]) -> [Mark] {
 
 pub spec fn title_mark(caption: Caption) -> Mark { :title(caption.wording.bytes.html_escaped()) }
 
-pub spec fn entry_marks(objects: [Object], entries: [Entry], at: Int) -> [Mark] {
-  entry = entries.get(at) else return []
-  object = objects.get(entry.photo) else return []
+pub spec fn entry_marks(chapter: Chapter, at: Int) -> [Mark] {
+  entry = chapter.sheet.entries.get(at) else return []
+  if chapter.left_out.has(entry.photo) { return [] }
+  object = chapter.page.objects.get(entry.photo) else return []
   if object.content is :photo(photo) { figure_marks(at + 1, photo, entry) } else { [] }
 }
 
@@ -94,4 +96,23 @@ pub spec fn wording_marks(captions: [Caption]) -> [Mark] {
 
 pub spec fn wording_mark(caption: Caption) -> Mark {
   :wording(caption.wording.bytes.html_escaped())
+}
+
+pub spec fn left_out_marks(chapter: Chapter) -> [Mark] {
+  words = left_out_words(chapter, chapter.sheet.entries.size)
+  if words.is_empty() { [] } else { [:left_out(words)] }
+}
+
+// Names those of the chapter's first photos that are left out.
+pub spec fn left_out_words(chapter: Chapter, count: Int) -> [u8] {
+  entry = chapter.sheet.entries.get(count - 1) else return []
+  earlier = left_out_words(chapter, count - 1)
+  if not chapter.left_out.has(entry.photo) { return earlier }
+  object = chapter.page.objects.get(entry.photo) else return earlier
+  :photo(photo) = object.content else return earlier
+  earlier + (if earlier.is_empty() { "" } else { ", " }).bytes + mention_words(count, photo)
+}
+
+pub spec fn mention_words(number: Int, photo: Photo) -> [u8] {
+  "photo ".bytes + signed_decimal(number) + " (".bytes + photo.name.bytes.html_escaped() + ")".bytes
 }

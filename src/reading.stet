@@ -13,11 +13,13 @@ pub spec type Mark =
   | question
   | other_text  // the heading above the text that has no photo
   | wording(words: List<u8>)
+  | left_out(words: List<u8>)  // names the photos that have no figure
 
 // The album's other notes have their class in single quotes, so they aren't taken for labels.
 const label_tag = `<p class="note">`
 const title_tag = "<h3 class='wording' dir='auto'>"
 const wording_tag = "<p class='wording' dir='auto'>"
+const left_out_tag = "<p class='note'>Left out: "
 
 // Looks for a mark at every position, so one that's smuggled in by a name would be found too.
 pub spec fn marks(html: [u8]) -> [Mark] {
@@ -36,6 +38,7 @@ spec fn mark_at_start(html: [u8]) -> [Mark] {
   if html.starts_with(label_tag) { return [:label(html[label_tag.size..].cut('<').0)] }
   if html.starts_with(title_tag) { return [:title(html[title_tag.size..].cut('<').0)] }
   if html.starts_with(wording_tag) { return [:wording(html[wording_tag.size..].cut('<').0)] }
+  if html.starts_with(left_out_tag) { return [:left_out(html[left_out_tag.size..].cut('<').0)] }
   []
 }
 
@@ -49,12 +52,16 @@ pub spec fn is_whole(html: [u8]) -> Bool {
   every rest: Rest { marks(html + rest.bytes) == marks(html) + marks(rest.bytes) }
 }
 
-// Whether each of its tags is finished, and isn't a mark.
+// Whether each of its tags is finished, and isn't a mark or the start of one.
 pub spec fn is_plain(html: [u8]) -> Bool {
   opaque
 
   every at in 0..html.size {
-    if html[at] == '<' { html[at..].has('>') and mark_at_start(html[at..]).is_empty() }
+    if html[at] == '<' {
+      html[at..].has('>')
+        and mark_at_start(html[at..]).is_empty()
+        and not left_out_tag.bytes.starts_with(html[at..])
+    }
   }
 }
 

@@ -4,8 +4,9 @@ import codec
 import markup
 import ./album { Caption, Chapter, Entry, Question, SharedCaption, Sheet }
 import ./contents {
-  album_marks, chapter_marks, entry_marks, figure_marks, label_words, other_text_marks,
-  question_marks, shared_marks, title_mark, title_marks, wording_mark, wording_marks,
+  album_marks, chapter_marks, entry_marks, figure_marks, label_words, left_out_marks,
+  left_out_words, other_text_marks, question_marks, shared_marks, title_mark, title_marks,
+  wording_mark, wording_marks,
 }
 import ./page { Object, Photo }
 import ./reading {
@@ -80,18 +81,19 @@ fn joined(parts: [Html]) -> Html {
 }
 
 fn section(page_number: Int, chapter: Chapter) -> Html {
-  claim reads_as(result, chapter_marks(chapter.page.objects, chapter.sheet))
+  claim reads_as(result, chapter_marks(chapter))
 
   var photo_numbers = Map<Int, Int>()
   for at, entry in chapter.sheet.entries { photo_numbers[entry.photo] = at + 1 }
   joined([
     heading(page_number, chapter.file_name),
     titles(chapter.sheet.titles),
-    photo_grid(page_number, chapter.page.objects, chapter.sheet.entries),
+    photo_grid(page_number, chapter),
     shared_captions(page_number, chapter.sheet.shared_captions, photo_numbers),
     questions(page_number, chapter.sheet, photo_numbers),
     other_text(chapter.sheet.other_text),
     stickers(chapter.page.objects),
+    left_out_note(chapter),
     "</section>\n",
   ])
 }
@@ -120,33 +122,39 @@ fn page_title(caption: Caption) -> Html {
   "<h3 class='wording' dir='auto'>{caption.wording}</h3>\n"
 }
 
-fn photo_grid(page_number: Int, objects: [Object], entries: [Entry]) -> Html {
+fn photo_grid(page_number: Int, chapter: Chapter) -> Html {
   claim reads_as(
     result,
-    range_list(0, entries.size).flat_map(at => entry_marks(objects, entries, at)),
+    range_list(0, chapter.sheet.entries.size).flat_map(at => entry_marks(chapter, at)),
   )
 
-  joined(["<div class=\"photos\">\n", figures(page_number, objects, entries), "</div>\n"])
+  joined(["<div class=\"photos\">\n", figures(page_number, chapter), "</div>\n"])
 }
 
-fn figures(page_number: Int, objects: [Object], entries: [Entry]) -> Html {
+fn figures(page_number: Int, chapter: Chapter) -> Html {
   claim reads_as(
     result,
-    range_list(0, entries.size).flat_map(at => entry_marks(objects, entries, at)),
+    range_list(0, chapter.sheet.entries.size).flat_map(at => entry_marks(chapter, at)),
   )
 
-  parts = List.filled_by(entries.size, at => {
-    :photo(photo) = objects[entries[at].photo].content else panic("an entry is of a photo")
-    figure(page_number, at + 1, photo, entries[at])
+  entries = chapter.sheet.entries
+  parts = List<Html>.filled_by(entries.size, at => {
+    if chapter.left_out.has(entries[at].photo) { return "" }
+    figure(page_number, at + 1, photo_of(chapter, entries[at]), entries[at])
   })
 
   proof flat_map_same(
     parts,
     part => marks(part.text()),
     range_list(0, entries.size),
-    at => entry_marks(objects, entries, at),
+    at => entry_marks(chapter, at),
   )
   joined(parts)
+}
+
+fn photo_of(chapter: Chapter, entry: Entry) -> read Photo {
+  :photo(photo) = chapter.page.objects[entry.photo].content else panic("an entry is of a photo")
+  photo
 }
 
 fn figure(page_number: Int, number: Int, photo: Photo, entry: Entry) -> Html {
@@ -297,4 +305,20 @@ fn stickers(objects: [Object]) -> Html {
     objects.filter_map(object => if object.content is :sticker(name) { some(name) } else { none })
   if names.is_empty() { return "" }
   "<p class='note'>Stickers: {names.join(", ")}</p>\n"
+}
+
+fn left_out_note(chapter: Chapter) -> Html {
+  claim reads_as(result, left_out_marks(chapter))
+
+  var names: Html = ""
+  for at, entry in chapter.sheet.entries {
+    invariant names.text().bytes == left_out_words(chapter, at)
+
+    if not chapter.left_out.has(entry.photo) { continue }
+    if not names.text().is_empty() { names.add(", ") }
+    names.add("photo {at + 1} ({photo_of(chapter, entry).name})")
+  }
+
+  if names.text().is_empty() { return "" }
+  "<p class='note'>Left out: {names}</p>\n"
 }

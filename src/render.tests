@@ -1,7 +1,7 @@
 import html
 import ./album { Answer, Answers, NamedPage }
 import ./page { Page }
-import ./test_pages { Sketch, at, harbor_page, page_of, photo, sketched_page, sticker, text }
+import ./test_pages { Sketch, at, group, harbor_page, page_of, photo, sketched_page, sticker, text }
 
 fn album_of(pages: [Page]) -> Text {
   chapters = pages.map(page => Chapter(NamedPage("page.scb", page)))
@@ -220,4 +220,84 @@ test "every sticker is listed" {
 
 test "the style keeps a wording's spaces and line breaks" {
   expect album_of([]).contains(".wording \{ white-space: pre-wrap;")
+}
+
+fn skipping_album(page: Page, answers: Answers = Map()) -> Text {
+  whole_album([Chapter(NamedPage("page.scb", page), answers, skip_hidden: true)]).into_text()
+    else panic("an album is UTF-8")
+}
+
+test "the photos that stay keep their numbers, and the note comes after the stickers" {
+  source = skipping_album(page_of([
+    photo("between", at(30, 15, 40, 20)),
+    photo("left", at(10, 10, 40, 30), layer: 1),
+    photo("right", at(50, 10, 40, 30), layer: 1),
+    photo("sliver", at(10, 70, 41, 30)),
+    photo("top", at(10, 70, 40, 30), layer: 1),
+    photo("starred", at(100, 70, 20, 20)),
+    sticker("star", at(95, 65, 30, 30), layer: 2),
+  ]))
+  expect attributes(source, "id").join(" ")
+    == "page-1 page-1-photo-1 page-1-photo-2 page-1-photo-4 page-1-photo-5 page-1-photo-6"
+  expect source.contains("Photo 4: sliver<")
+  expect source.ends_with("""
+    </div>
+    <p class='note'>Stickers: star</p>
+    <p class='note'>Left out: photo 3 (between)</p>
+    </section>
+
+    """)
+}
+
+test "a page that loses all its photos is still there, without their pictures" {
+  source = skipping_album(page_of([
+    photo("Tom & Ann's <2>", at(320, 60, 40, 40), picture: "GIF89a"),
+    photo("spare", at(320, 10, 40, 40), picture: "GIF89a"),
+    text("Ticket stub", at(10, 10, 40, 10)),
+  ]))
+  expect source.ends_with("""
+    <h2>Page 1 <small>page.scb</small></h2>
+    <div class="photos">
+    </div>
+    <h3>Also written on this page</h3>
+    <p class='wording' dir='auto'>Ticket stub</p>
+    <p class='note'>Left out: photo 1 (spare), photo 2 (Tom &amp; Ann&#39;s &lt;2&gt;)</p>
+    </section>
+
+    """)
+}
+
+test "a page whose hidden photo has a caption is written as it is without the option" {
+  frame = at(0, 0, 9, 9)
+  page = page_of([group(2), photo("under", frame), text("Hi", frame), photo("over", frame)])
+  expect skipping_album(page) == album_of([page])
+}
+
+// Works out the album with the option from the one without it, by cutting out each figure that has
+// the remark, no caption and no link to it.
+fn with_figures_cut(source: Str) -> Text {
+  var rest = "", names = List<Text>()
+  for number, piece in source.split_text("<figure ").list() {
+    (body, after) = piece.cut_text("</figure>\n")
+    if number == 0 {
+      rest.add(piece)
+    } else if body.cut_text(", which was completely hidden") is (start, some(_))
+        and not body.contains("'wording'")
+        and not source.contains("#page-1-photo-{number}'") {
+      names.push("photo {number} ({start.cut_last(' ').1 else panic("a label ends in a name")})")
+      rest.add(after else panic("a figure ends"))
+    } else {
+      rest.add("<figure {piece}")
+    }
+  }
+
+  if names.is_empty() { return rest }
+  rest.replace("</section>", "<p class='note'>Left out: {names.join(", ")}</p>\n</section>")
+}
+
+test "the option only moves hidden photos that have no text from their figures to the note" (
+  sketches: List<Sketch>,
+) {
+  page = sketched_page(sketches)
+  expect skipping_album(page) == with_figures_cut(album_of([page]))
 }

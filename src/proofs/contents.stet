@@ -23,13 +23,15 @@ proof fn titles_count(captions: [Caption], words: [u8]) {
   claim times_in(title_marks(captions), words) == saying(captions, words)
 }
 
-proof fn entries_count(objects: [Object], entries: [Entry], count: Int, words: [u8]) {
-  require 0 <= count <= entries.size, every entry in entries { is_photo(objects, entry.photo) }
-  claim times_in(range_list(0, count).flat_map(at => entry_marks(objects, entries, at)), words)
+proof fn entries_count(chapter: Chapter, count: Int, words: [u8]) {
+  require 0 <= count <= chapter.sheet.entries.size
+
+  spec entries = chapter.sheet.entries
+  claim times_in(range_list(0, count).flat_map(at => entry_marks(chapter, at)), words)
     == saying(entries[..count].flat_map(entry => entry.captions), words)
 
   if count > 0 {
-    entries_count(objects, entries, count - 1, words)
+    entries_count(chapter, count - 1, words)
     wordings_count(entries[count - 1].captions, words)
   }
 }
@@ -44,12 +46,12 @@ proof fn questions_count(questions: [Question], words: [u8]) {
     == saying(questions.map(question => question.caption), words)
 }
 
-proof fn marks_count(objects: [Object], sheet: Sheet, words: [u8]) {
-  require every entry in sheet.entries { is_photo(objects, entry.photo) }
-  claim times_in(chapter_marks(objects, sheet), words) == saying(listed(sheet), words)
+proof fn marks_count(chapter: Chapter, words: [u8]) {
+  spec sheet = chapter.sheet
+  claim times_in(chapter_marks(chapter), words) == saying(listed(sheet), words)
 
   titles_count(sheet.titles, words)
-  entries_count(objects, sheet.entries, sheet.entries.size, words)
+  entries_count(chapter, sheet.entries.size, words)
   shared_count(sheet.shared_captions, words)
   questions_count(sheet.questions, words)
   wordings_count(sheet.other_text, words)
