@@ -135,14 +135,20 @@ pub proof fn nothing_wanted_is_left_out(chapter: Chapter, photo: Int, caption: C
   }
 }
 
-pub fn chapters_of(take pages: List<NamedPage>, answers: [Answers]) -> List<Chapter> {
+pub fn chapters_of(
+  take pages: List<NamedPage>,
+  answers: [Answers],
+  skip_hidden: Bool,
+) -> List<Chapter> {
   proved require are_answers_for(pages, answers)
   claim result.size == pages.size and every at, named in pages {
     result[at].page == named.page and identical(result[at].answers, answers[at])
   }
 
+  claim every chapter in result { leaves_out_as_asked(chapter, skip_hidden) }
+
   var chapters = List<Chapter>()
-  for at, named in take pages { chapters.push(Chapter(named, answers[at])) }
+  for at, named in take pages { chapters.push(Chapter(named, answers[at], skip_hidden)) }
   chapters
 }
 

@@ -263,6 +263,15 @@ test "every answer is followed and carried over, and no other text moves" (
   found = places_in(source)
   expect found.size == parts.count(part => part.0.kind is :text | :blank_text)
   expect found.sorted_by(section_of) == expected.sorted_by(section_of)
+
+  // Leaving out hidden photos moves no text, and breaks no link.
+  shorter = render.whole_album([Chapter(named, given[0], skip_hidden: true)]).into_text()
+    else panic("it's UTF-8")
+  expect places_in(shorter) == found
+  for number in 1..=photo_count {
+    id = "page-1-photo-{number}"
+    if shorter.contains("href='#{id}'") { expect shorter.contains("id=\"{id}\"") }
+  }
 }
 
 // All questions are in one place, as are all shared captions, but each figure is its own.

@@ -1,4 +1,4 @@
-// caption-rescue PAGE... [--form] [--answers FILE] [--out FILE]
+// caption-rescue PAGE... [--form] [--answers FILE] [--skip-hidden] [--out FILE]
 //
 // Turns scrapbook pages into an album, or into a form for correcting it. It exits with 1 if a page
 // or the answers can't be used, with 2 for a wrong command line, and with 3 if the output can't be
@@ -6,7 +6,7 @@
 import cli
 import io
 import system
-import ./album { Answers, NamedPage, are_answers_for }
+import ./album { Answers, NamedPage, are_answers_for, leaves_out_as_asked }
 import ./answers { BadAnswers }
 import ./cross_check { Disagreement }
 import ./form { Form }
@@ -22,6 +22,7 @@ data Options {
   pages: PageFiles,    // the saved pages, in the order to show them
   form: Bool,          // write a form for your answers, instead of the album
   answers: cli.File?,  // follow the answers in this form
+  skip_hidden: Bool,   // leave hidden photos out of the album, unless some text belongs to them
   out: cli.File?,      // save the album or the form here, instead of printing it
 }
 
@@ -58,6 +59,13 @@ claim before render.write_album(chapters, _) {
         and parsed.size == chapters.size
         and every at, chapter in chapters { identical(chapter.answers, parsed[at]) }
     }
+  }
+}
+
+// It leaves out the hidden photos that have no text if --skip-hidden is given, and otherwise none.
+claim before render.write_album(chapters, _) {
+  any cli.read<Options>(_, _, _, _, _) returned options {
+    every chapter in chapters { leaves_out_as_asked(chapter, options.skip_hidden) }
   }
 }
 
@@ -267,19 +275,27 @@ fn deliver(options: Options, fill: fn(fn([u8]) fails io.Error) fails io.Error) {
   io.save_or_print(out, fill)
 }
 
-// Returns how many questions the album has, or would have.
-fn write_output(options: Options, take pages: List<NamedPage>, given: [Answers]) -> Int {
+// Returns what the summary says of the album. For a form, that's the questions that it would have.
+fn write_output(options: Options, take pages: List<NamedPage>, given: [Answers]) -> Text {
   proved require are_answers_for(pages, given)
 
   if options.form {
     form = Form.of(pages, given)
     deliver(options, add => add(form.text))
-    return form.open_questions
+    return question_count(form.open_questions)
   }
 
-  chapters = album.chapters_of(pages, given)
+  chapters = album.chapters_of(pages, given, options.skip_hidden)
   deliver(options, add => render.write_album(chapters, add))
-  chapters.sum(chapter => chapter.sheet.questions.size)
+  questions = question_count(chapters.sum(chapter => chapter.sheet.questions.size))
+  if not options.skip_hidden { return questions }
+
+  left_out = chapters.sum(chapter => chapter.left_out.size)
+  "{questions} It leaves out {left_out.with_noun("hidden photo", "hidden photos")}."
+}
+
+fn question_count(count: Int) -> Text {
+  "The album has {count.with_noun("question", "questions")}."
 }
 
 fn agreement(pages: [NamedPage]) -> Text {
@@ -310,14 +326,14 @@ fn main() -> u8 {
   }
 
   agreed = agreement(pages)
-  questions = write_output(options, pages, given) catch e {
+  outcome = write_output(options, pages, given) catch e {
     return match e {
       Clash(clash) => clash.report()
       io.Error(error) => io.report(3, "caption-rescue: the {output} couldn't be written: {error}")
     }
   }
 
-  summary = "{agreed} The album has {questions.with_noun("question", "questions")}."
+  summary = "{agreed} {outcome}"
   Log.line(system.unquoted_line(summary))
   0
 }

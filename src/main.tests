@@ -4,7 +4,7 @@ import server/scenarios {
   run_command, write_file,
 }
 import ./old_program { OldProgram }
-import ./test_pages { RefusesAll, at, page_of, text, varied_page, wedding_page, whitby_page }
+import ./test_pages { RefusesAll, at, page_of, photo, text, varied_page, wedding_page, whitby_page }
 
 fn with_pages(scene: fn()) {
   summer = OldProgram.save(varied_page())
@@ -339,5 +339,110 @@ test "a new form carries the answers over, and has room for a new page's" with s
         """,
       stderr: "The old loader agrees about 8 objects on 2 pages. The album has 1 question.\n",
     }
+  })
+}
+
+fn with_hidden_photos(scene: fn()) {
+  lawn = OldProgram.save(page_of([
+    photo("blurry", at(10, 10, 60, 40)),
+    photo("lawn", at(10, 10, 60, 40), picture: "GIF89a"),
+    text("The new lawn", at(10, 52, 60, 10)),
+  ]))
+  spares = OldProgram.save(page_of([
+    photo("extra", at(320, 60, 40, 40)),
+    photo("spare", at(320, 10, 40, 40)),
+  ]))
+  mat = OldProgram.save(page_of([
+    photo("mat", at(10, 10, 112, 92), picture: "GIF89a"),
+    photo("wedding", at(16, 16, 100, 80), layer: 1, picture: "GIF89a"),
+    text("Our day", at(26, 104, 80, 6)),
+  ]))
+  pier = OldProgram.save(page_of([
+    photo("old pier", at(10, 20, 60, 30), picture: "GIF89a"),
+    photo("pier", at(10, 20, 60, 30), layer: 1, picture: "GIF89a"),
+    photo("thumb", at(20, 75, 20, 20), picture: "GIF89a"),
+    photo("beach", at(10, 70, 60, 40), layer: 1, picture: "GIF89a"),
+    text("Whitby", at(10, 5, 60, 10)),
+    text("August", at(10, 55, 30, 10)),
+    text("Windy", at(40, 55, 30, 10)),
+    text("Low tide", at(10, 112, 60, 10)),
+  ]))
+  files: List<(Str, [u8])> = [
+    ("lawn.scb", lawn),
+    ("spares.scb", spares),
+    ("mat.scb", mat),
+    ("pier.scb", pier),
+  ]
+  scenarios.run(main, autostart: false, files: files, scene)
+}
+
+test "--skip-hidden gives a note to each page that lost photos" with scenarios {
+  with_hidden_photos(() => {
+    expect words_of(run_command("spares.scb mat.scb lawn.scb --skip-hidden").stdout)
+      == "There are no questions to answer.|"
+        + "Page 1 spares.scb|Left out: photo 1 (spare), photo 2 (extra)|"
+        + "Page 2 mat.scb|Photo 1: mat|Photo 2: wedding|Our day|"
+        + "Page 3 lawn.scb|Photo 2: lawn|The new lawn|Left out: photo 1 (blurry)"
+  })
+}
+
+test "the summary counts the photos that were left out of all the pages" with scenarios {
+  (pages, loaded, count) = each(
+    ("mat.scb", "3 objects on 1 page", "0 hidden photos"),
+    ("lawn.scb", "3 objects on 1 page", "1 hidden photo"),
+    ("spares.scb mat.scb lawn.scb", "8 objects on 3 pages", "3 hidden photos"),
+  )
+  with_hidden_photos(() => {
+    usual = "The old loader agrees about {loaded}. The album has 0 questions."
+    expect run_command(pages).stderr == "{usual}\n"
+    expect run_command("{pages} --skip-hidden").stderr == "{usual} It leaves out {count}.\n"
+  })
+}
+
+test "answers and questions use the same numbers with --skip-hidden" with scenarios {
+  with_hidden_photos(() => {
+    write_file(
+      "answers.txt",
+      """
+        page "pier.scb"
+        photo 1 "old pier"
+        text 1 "Whitby" = title
+        text 2 "August" = 2 3
+        text 4 "Low tide" = 2
+        """,
+    )
+    run = run_command("pier.scb --skip-hidden --answers answers.txt")
+    expect run.stderr.ends_with(" The album has 1 question. It leaves out 2 hidden photos.\n")
+    expect words_of(run.stdout)
+      == "Page 1 has 1 question for you.|Page 1 pier.scb|Whitby|Photo 2: pier|Low tide|Photo 3: beach|"
+        + "About photo 2 and photo 3:|August|Question 1. Does this describe photo 2 or photo 3?|Windy|"
+        + "Left out: photo 1 (old pier), photo 4 (thumb)"
+  })
+}
+
+test "a hidden photo that an answer names stays, and isn't counted" with scenarios {
+  answer = each("1", "1 2")
+  with_hidden_photos(() => {
+    write_file("answers.txt", "page \"lawn.scb\"\ntext 1 \"The new lawn\" = {answer}\n")
+    run = run_command("lawn.scb --answers answers.txt --skip-hidden")
+    expect run.stdout == run_command("lawn.scb --answers answers.txt").stdout
+    expect run.stderr.ends_with(" It leaves out 0 hidden photos.\n")
+  })
+}
+
+test "--skip-hidden changes nothing with --form" with scenarios {
+  with_hidden_photos(() => {
+    run = run_command("lawn.scb --skip-hidden --form")
+    expect run == run_command("lawn.scb --form")
+    expect run.stdout == """
+      # After each = put photo numbers, title or none, or leave it empty.
+
+      page "lawn.scb"
+      photo 1 "blurry"
+      photo 2 "lawn"
+      # With photo 2
+      text 1 "The new lawn" =
+
+      """
   })
 }

@@ -50,6 +50,11 @@ END
 
 "$PROGRAM" seaside.scb garden.scb 2> err | cmp - album.html
 
+expect_exit 0 "$PROGRAM" seaside.scb garden.scb --skip-hidden
+expect_text err 'The album has 1 question. It leaves out 1 hidden photo.'
+expect_text out "<p class='note'>Left out: photo 1 (blurry.bmp)</p>"
+test "$(grep -c '<img' out)" = 4
+
 # Looking for a page at --out mustn't read from a pipe.
 mkfifo pipe
 timeout 60 cat pipe > piped &
@@ -108,3 +113,4 @@ expect_text err 'no such file or folder'
 
 expect_exit 0 "$PROGRAM" --help
 expect_text out usage
+expect_text out --skip-hidden
