@@ -112,7 +112,16 @@ fn spare_photos(sheet: Sheet) -> Set<Int> {
 
   var linked = Set<Int>(), spare = Set<Int>()
   for item in sheet.shared_captions { linked.extend(item.photos) }
-  for question in sheet.questions { linked.extend(question.photos) }
+  for at, question in sheet.questions {
+    invariant every photo: Int {
+      linked.has(photo)
+        == (sheet.shared_captions.any(item => item.photos.has(photo))
+          or sheet.questions[..at].any(done => done.photos.has(photo)))
+    }
+
+    linked.extend(question.photos)
+  }
+
   for entry in sheet.entries {
     if entry.is_hidden and entry.captions.is_empty() and not linked.has(entry.photo) {
       spare.add(entry.photo)
@@ -132,6 +141,21 @@ pub proof fn nothing_wanted_is_left_out(chapter: Chapter, photo: Int, caption: C
   claim if is_on_page(objects, caption) { not is_grouped_with_only(objects, caption.index, photo) }
   claim if is_on_page(objects, caption) and chapter.answers.get(caption.index) is some(answer) {
     not answer.names(photo)
+  }
+
+  spec sheet = chapter.sheet
+  prove follows_answers(chapter.answers, sheet)
+  prove every entry in sheet.entries {
+    if entry.photo == photo { entry.captions.is_empty() }
+  }
+
+  prove if is_on_page(objects, caption) { appearances(sheet, caption) == 1 }
+  prove if is_on_page(objects, caption) {
+    sheet.titles.has(caption)
+      or sheet.entries.any(entry => entry.captions.has(caption))
+      or sheet.shared_captions.any(item => item.caption == caption)
+      or sheet.questions.any(question => question.caption == caption)
+      or sheet.other_text.has(caption)
   }
 }
 

@@ -10,8 +10,8 @@ import ./contents {
 }
 import ./page { Object, Photo }
 import ./reading {
-  box_marks, heading_marks, is_plain, is_whole, marks, marks_join, marks_of_list, one_mark,
-  paragraph_marks, reads_as,
+  box_marks, heading_marks, is_plain, is_whole, marks, marks_join, marks_of_list, note_marks,
+  one_mark, paragraph_marks, reads_as,
 }
 
 const style: Html = embed "style.html"
@@ -312,7 +312,7 @@ fn left_out_note(chapter: Chapter) -> Html {
 
   var names: Html = ""
   for at, entry in chapter.sheet.entries {
-    invariant names.text().bytes == left_out_words(chapter, at)
+    invariant names.text().bytes == left_out_words(chapter, at) and not names.text().has('<')
 
     if not chapter.left_out.has(entry.photo) { continue }
     if not names.text().is_empty() { names.add(", ") }
@@ -320,5 +320,6 @@ fn left_out_note(chapter: Chapter) -> Html {
   }
 
   if names.text().is_empty() { return "" }
+  proof note_marks(names.text())
   "<p class='note'>Left out: {names}</p>\n"
 }

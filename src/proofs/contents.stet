@@ -33,6 +33,12 @@ proof fn entries_count(chapter: Chapter, count: Int, words: [u8]) {
   if count > 0 {
     entries_count(chapter, count - 1, words)
     wordings_count(entries[count - 1].captions, words)
+
+    // A photo that's left out has no captions to lose.
+    spec entry = entries[count - 1]
+    prove is_photo(chapter.page.objects, entry.photo)
+    prove if chapter.left_out.has(entry.photo) { entry.captions.is_empty() }
+    prove times_in(entry_marks(chapter, count - 1), words) == saying(entry.captions, words)
   }
 }
 

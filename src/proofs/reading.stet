@@ -33,10 +33,12 @@ proof fn plain_has_no_marks(html: [u8]) {
 // It begins with a tag, and has all of that tag's words.
 spec fn has_one_mark(html: [u8]) -> Bool {
   html.has('>')
+    and not left_out_tag.bytes.starts_with(html)
     and is_plain(html[1..])
     and if html.starts_with(label_tag)
         or html.starts_with(title_tag)
-        or html.starts_with(wording_tag) {
+        or html.starts_with(wording_tag)
+        or html.starts_with(left_out_tag) {
           html[1..].has('<')
         }
 }
@@ -53,6 +55,7 @@ proof fn same_mark_then(html: [u8], rest: [u8]) {
   if html.starts_with(label_tag) { words_end_inside(html, label_tag.size, rest) }
   if html.starts_with(title_tag) { words_end_inside(html, title_tag.size, rest) }
   if html.starts_with(wording_tag) { words_end_inside(html, wording_tag.size, rest) }
+  if html.starts_with(left_out_tag) { words_end_inside(html, left_out_tag.size, rest) }
 }
 
 proof fn one_mark_then(html: [u8], rest: [u8]) {
@@ -109,6 +112,21 @@ pub proof fn heading_marks(words: [u8]) {
 
   cut_join(words, '<', "/h3>\n")
   one_mark(title)
+}
+
+pub proof fn note_marks(words: [u8]) {
+  require not words.has('<')
+
+  spec note = left_out_tag.bytes + words + "</p>\n".bytes
+  claim is_whole(note) and marks(note) == [:left_out(words)]
+
+  cut_join(words, '<', "/p>\n")
+  prove note[1..] == left_out_tag.bytes[1..] + words + "</p>\n".bytes
+  prove note[left_out_tag.size..] == words + ['<'] + "/p>\n".bytes
+  prove note[left_out_tag.size..].cut('<').0 == words
+  prove note.starts_with(left_out_tag)
+  prove mark_at_start(note) == [:left_out(words)]
+  one_mark(note)
 }
 
 proof fn followed_by(html: [u8], rest: Rest) {
