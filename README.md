@@ -62,6 +62,25 @@ reported by its number, with the reason, and nothing is written.
 `--out` can't be the answers that are being read, and a form never replaces a file. Use `--out`, and not
 the shell's `>`: **`> tmp/answers.txt` empties that file before this command starts.**
 
+## Leaving out hidden photos
+A photo is *hidden* if none of it shows on the page, since other photos cover it or it's off the edge.
+The album has it anyway, with a remark. For a copy without those photos, add `--skip-hidden`:
+
+    tmp/main tmp/seaside.scb tmp/garden.scb --skip-hidden --out tmp/family.html
+
+Each page that lost photos ends with a note, such as "Left out: photo 1 (blurry.bmp)", and the summary on
+standard error counts them. The other photos keep their numbers, so the same answers work with the option
+and without it. With `--form`, it changes nothing.
+
+**A hidden photo stays if some text belongs to it,** and keeps its remark. To find any, search the album
+for "completely hidden".
+
+| It stays if | To leave it out |
+|-|-|
+| your answer gives it a caption, or a share of one | change that answer |
+| a question offers it, as when all the photos in a caption's group are hidden | answer the question without naming it |
+| a caption, even a blank one, is grouped with it alone | ungroup them on the page, since no answer can move that caption |
+
 ## How a caption finds its photo
 These steps are for text that has no answer. Whatever part of a photo hangs over the page's edge is
 left out of all that's measured here.
@@ -101,6 +120,11 @@ Each page is sorted into a *sheet* (src/album.stet), and on it, whatever the ans
   or is shared by several photos. Reading the answers from their file is only tested.
 - Every photo is listed once, and is called hidden exactly when nothing of it shows.
 
+Of the photos that are left out:
+- **9.** Nothing of them shows on the page.
+- **2, 4, 8.** None has a caption, shares one or is offered in a question. So none has a caption grouped
+  with it alone, or is named by an answer.
+
 Of the text that has no answer:
 - **2.** A caption grouped with several photos is with one of those, or in a question that offers no
   others.
@@ -119,8 +143,11 @@ The sheets are then written as HTML (src/render.stet, src/contents.stet):
 - The album's bytes have each sheet's text in order, and no other wording. Each text is a title, in the
   figure that has its photo's name, shared, in a question or with the other text, just as on the sheet.
   That carries rules 1 to 3 to the album.
+- **10.** A photo that's left out has no figure, and its number and name are in its page's note, in order
+  of number. Every other photo has a figure, under the number that it has in the sheet, and isn't in the
+  note. A page that lost none has no note.
 - Each wording is there as often as it's on its page, and its escaped form decodes to the original.
-- This stops at a small reader, src/reading.stet, which looks for eight tags. It's not a browser, and it
+- This stops at a small reader, src/reading.stet, which looks for nine tags. It's not a browser, and it
   knows nothing of styles, pictures or links.
 
 Of the whole command (src/main.stet):
@@ -130,6 +157,8 @@ Of the whole command (src/main.stet):
   A name is only dropped if the system says that it's the same file as one that's kept.
 - **8.** With `--answers`, an album is only written if that file was read and accepted, and it's made with
   all the answers that were found there. Without it, there are none.
+- **11.** Without `--skip-hidden`, no photo is left out. With it, every hidden photo is, unless it has a
+  caption, shares one or is offered in a question.
 - **6.** The album or the form is the only file that's written. It's only saved after checks, made on
   every run, have found that `--out` isn't the answers file, and that there's no regular file there or,
   for an album, one that doesn't begin as a page does. Another program could still put a file there
@@ -145,6 +174,8 @@ Of the whole command (src/main.stet):
 - The rest of the HTML: each photo's picture, in each of the four formats, the links that name the photos
   of a question or a shared caption, and the stickers. The tests read it with an HTML tokenizer, but not
   in a browser.
+- That `--skip-hidden` takes a photo's picture out with its figure, and changes nothing else in the album
+  but the note. Also its count on standard error, and that it changes nothing with `--form`.
 - The C module, and that sound pages are accepted and read correctly.
 - That a file that's named twice appears only once, in its first place.
 - That the album's bytes, and no others, reach the output, and that the old album is left whole if saving
