@@ -110,60 +110,60 @@ pictures lie side by side, so it can keep the caption. In both cases, a caption 
 the right photo stays there, and an answer can put any other where it belongs.
 
 ## What's proved
-The numbers are those of the rules in NOTES.md. The proofs are about the album that a run writes. They
-don't say that a run finishes, or that it accepts a page or an answer.
+The numbers are those of the rules in NOTES.md. The proofs are about what a run writes. They don't say
+that a run finishes, or that it accepts a page or an answer.
 
-Each page is sorted into a *sheet* (src/album.stet), and on it, whatever the answers are:
-- **1.** Every piece of text on the page appears exactly once, with its wording unchanged.
+They all take a photo to be a solid rectangle, whatever its picture is. **So a photo that you can only see
+through a clear part of another, such as a PNG frame, counts as hidden, and can be left out.**
+
+Where text and photos go, whatever you answer (src/album.stet):
+- **1.** Every piece of text on a page appears exactly once, with its wording unchanged.
 - **2.** A caption grouped with a single photo is with that photo.
 - **8.** Text that has an answer is just where that says, and is in no question. No other text is a title
   or is shared by several photos. Reading the answers from their file is only tested.
 - Every photo is listed once, and is called hidden exactly when nothing of it shows.
 
-Of the photos that are left out:
-- **9.** Nothing of them shows on the page.
-- **2, 4, 8.** None has a caption, shares one or is offered in a question. So none has a caption grouped
-  with it alone, or is named by an answer.
-
-Of the text that has no answer:
+Where text goes if it has no answer:
 - **2.** A caption grouped with several photos is with one of those, or in a question that offers no
   others.
-- **3.** A photo of which nothing shows on the page has no caption, except one that's grouped with it
-  alone. A question only offers it for a caption in its group.
-- **4.** A caption is with a photo only if, by the steps above, it could describe no other. If it could
-  describe several, its question offers exactly those, once each. This covers which photos compete, the
-  40 mm, the margin of 5, that in step 5 a backdrop only gives way to a photo on top of it, and all of
-  step 6. It stops at the gaps, the costs and which photos are backdrops, which it takes as measured.
-- **7.** A mat never keeps a caption, or is offered for one, unless the caption is grouped with it and
-  with none of the pictures that it frames.
+- **3.** A hidden photo has no caption, except one that's grouped with it alone. A question only offers it
+  for a caption in its group.
+- **4.** A caption is with a photo only if, by the six steps above, it could describe no other. If it could
+  describe several, its question offers exactly those, once each. The measuring that those steps rely on
+  is only tested: the gaps, the costs and which photos are backdrops.
+- **7.** A mat, as step 6 defines one, never keeps a caption or is offered for one, unless the caption is
+  grouped with it and with none of the pictures that it frames.
+- **8.** Where it goes depends on the page alone, so no answer moves it.
 - Text that's blank or has no area on the page is listed by itself, unless it's grouped with a photo.
-- **8.** Its photo or question depends on the page alone, so no answer moves it.
 
-The sheets are then written as HTML (src/render.stet, src/contents.stet):
-- The album's bytes have each sheet's text in order, and no other wording. Each text is a title, in the
-  figure that has its photo's name, shared, in a question or with the other text, just as on the sheet.
-  That carries rules 1 to 3 to the album.
-- **10.** A photo that's left out has no figure, and its number and name are in its page's note, in order
-  of number. Every other photo has a figure, under the number that it has in the sheet, and isn't in the
-  note. A page that lost none has no note.
-- Each wording is there as often as it's on its page, and its escaped form decodes to the original.
-- This stops at a small reader, src/reading.stet, which looks for nine tags. It's not a browser, and it
-  knows nothing of styles, pictures or links.
+Which photos are left out:
+- **9.** Only hidden photos are.
+- **11.** Without `--skip-hidden`, none is. With it, every hidden photo is, unless it has a caption, shares
+  one or is offered in a question. Those always stay, so no text loses its photo.
 
-Of the whole command (src/main.stet):
-- **5.** A page gets into the album or the form only if both loaders read exactly that page from the
-  file's bytes. They're compared on every run, and the proof is that no page gets around that.
-- The album has a page for every file that's left once repeats are dropped, in order, with its own sheet.
-  A name is only dropped if the system says that it's the same file as one that's kept.
+What the album's HTML holds (src/render.stet, src/contents.stet):
+- **1 to 3.** It has each text just where the rules above put it: as a title, under its photo's name, as
+  a shared caption, in a question or by itself. Characters such as `<` and `&` decode to what was written.
+- **10.** A photo that's left out has its number and name in its page's note, in order of number, and
+  has no figure. Every other photo has a figure, with the same number as when none is left out, and isn't
+  in the note. A page that lost none has no note.
+- These two are proved of a small reader (src/reading.stet), which finds just the text, the figures and
+  that note. It's not a browser. The rest is only tested, including that a figure has the right picture,
+  which photos a question or a shared caption names, and each page's heading.
+
+Which files are read and written (src/main.stet):
+- **5.** A page gets into the album or the form only if both loaders read it the same way. That's checked
+  on every run, and the proof is that no page gets around the check.
+- Every page that you name is in the album, though a file that's named twice needn't be there twice.
+  That the pages are in the order that you name them is only tested.
 - **8.** With `--answers`, an album is only written if that file was read and accepted, and it's made with
   all the answers that were found there. Without it, there are none.
-- **11.** Without `--skip-hidden`, no photo is left out. With it, every hidden photo is, unless it has a
-  caption, shares one or is offered in a question.
-- **6.** The album or the form is the only file that's written. It's only saved after checks, made on
-  every run, have found that `--out` isn't the answers file, and that there's no regular file there or,
-  for an album, one that doesn't begin as a page does. Another program could still put a file there
-  during the save. Nothing checks where printed output goes, so the shell's `>` or `>>` can still ruin a
-  page or your answers.
+- **6.** The album or the form is the only file that's written. Every run checks, before it saves, that
+  `--out` isn't the answers file or a scrapbook page, and that a form would replace no regular file.
+  Another program could still put a file there during the save. Nothing checks where printed output goes,
+  so the shell's `>` or `>>` can still ruin a page or your answers.
+- Those two cover just one answers file. **If you give `--answers` twice, the first file is ignored without
+  warning, and `--out` can replace it** (a bug, in REVIEWS.md).
 
 ## What's only tested
 - The gaps and costs, and what counts as a backdrop, against a slow model. Also that for text written on
@@ -172,12 +172,13 @@ Of the whole command (src/main.stet):
   fills in the forms of generated pages, and reads back the album and the next form.
 - That each place keeps reading order.
 - The rest of the HTML: each photo's picture, in each of the four formats, the links that name the photos
-  of a question or a shared caption, and the stickers. The tests read it with an HTML tokenizer, but not
-  in a browser.
+  of a question or a shared caption, the pages' headings, the list of pages that have questions, and the
+  stickers. The tests read it with an HTML tokenizer, but not in a browser.
 - That `--skip-hidden` takes a photo's picture out with its figure, and changes nothing else in the album
   but the note. Also its count on standard error, and that it changes nothing with `--form`.
 - The C module, and that sound pages are accepted and read correctly.
-- That a file that's named twice appears only once, in its first place.
+- That pages are in the order that they're named, and that a file that's named twice appears only once,
+  in its first place.
 - That the album's bytes, and no others, reach the output, and that the old album is left whole if saving
   fails.
 - Size. 500 pages with 500 MB of pictures took 3 seconds and about 500 MB of memory. The time for one
