@@ -55,3 +55,54 @@ Each of these was seen. The rules allow them, but they could hurt. The worst is 
   with 2.3 GB of pictures (16 s, and nearly four times that much memory).
 
 There's no browser here, so the album wasn't seen drawn. The slow pages that README.md lists weren't rerun.
+
+## 2027-01-08, second review, of a4f136c
+No new bug. The one above, with `--answers` given twice, is still there. Positions are given as above.
+
+### For the owner to decide
+Each of these was seen, with exit code 0 and no warning. None is in the list above. The worst is first.
+1. **A reject's caption goes to its replacement, even if the caption was covered up too.** Put a reject 80x60
+   at (30,30) with "Uncle Bob, blinking" 80x10 at (30,92), and a better photo 120x100 over both at (20,20).
+   Those words, which can't be seen on the page, are under the better photo, with no question or remark. With
+   `--skip-hidden` the reject is gone, and they stay. Rule 1 has to keep them, but they could be by themselves.
+2. **An answer can move to the wrong photo if the photo lines are left out,** as README.md allows. Put Ann and
+   Bob, each 100x80, at (20,50) and (160,50). Keep just the page line and `text 1 "Bob at 5" = 2`. Then add a
+   photo 40x30 at (20,5). The answers are accepted, and "Bob at 5" is under Ann.
+3. **A TIFF or WebP picture is dropped, and only its own figure says so.** Standard error doesn't count it,
+   and only NOTES.md gives the rule. If it covers a reject, `--skip-hidden` leaves neither picture.
+4. **An answer that's typed in the comment is ignored.** In the form for seaside.scb, put `2` after
+   `# Question: photo 1 or photo 2?`, and change `# With photo 1` to `# With photo 2`. The album is the same
+   as with no answers. A text line that gets joined to the comment above it is ignored too. Comments of
+   one's own aren't carried over to a new form, which README.md says to use from then on.
+5. **A group keeps a caption from a replacement that wasn't added to it.** Group a mat 112x92 at (10,10), a
+   picture 100x80 at (16,16) and a caption 80x10 at (26,105). Drop a new picture exactly on the old one, and
+   the bare mat gets the caption. If the group's other photo is at the far corner of the page, that one does.
+6. **Two more ordinary layouts give a caption to the wrong photo, without a question.**
+   - A photo 100x80 at (20,20), a strip of paper 90x16 saved as a photo at (25,103), and a caption 80x10 on
+     it at (30,106). The strip gets it, even if all three are grouped.
+   - A photo 60x80 at (20,20), its caption 68x10 beneath it at (20,108), and a tall photo 100x160 at (90,20).
+     The tall one gets it.
+7. **README.md's step 5 doesn't say that a backdrop needs a photo on it that can be seen.** Put paper 200x150
+   at (20,20), a reject 100x80 on it at (20,30), a photo 101x80 over that at (19,30), and a caption 80x10 at
+   (30,112). As worded, the step asks a question. The program gives the caption to the paper, as it does
+   without the reject. The tests' model goes only by photos that can be seen too, so this looks like a slip
+   in the wording.
+
+### Tried, and found right
+- The C module by itself, under the address and undefined-behavior sanitizers: 300,000 random pages offered
+  to `sb_save`, and each one that it saved loaded back, whole and then damaged.
+- 5,000 random pages get the same pairings when mirrored, flipped along the diagonal, saved in another order,
+  wrapped in groups with large offsets and layers, or given more hidden photos and a sticker over everything.
+- Every Unicode character but zero, in a text, through form, answers and album. Pictures come out byte for
+  byte. File names in other scripts, in Latin-1, and 3,000 bytes long. Answers with 2,000,000 digits.
+- Mistyped options, `--out` paths that reach a page indirectly, an empty environment, and running by a link.
+- A run that's interrupted, killed or stopped by a file size limit leaves the old album whole. Ctrl-C can
+  leave a hidden part-written file beside it, which the next save removes. Killing the old loader's process
+  gives a panic, and nothing is written.
+- A run suspended for 35 s, a slow reader of the output, four albums saved to one name at once, and a page
+  being rewritten while it's read. Two forms saved to one new name at once can both exit with 0, which is the
+  limit that README.md gives for rule 6.
+- A mosaic of 10,000 photos (0.6 s), the farthest positions that a file can hold, and slow/fullest_pages.sh,
+  which passes in 3.5 minutes.
+
+There's still no browser here, so the album wasn't seen drawn.
