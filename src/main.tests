@@ -6,6 +6,8 @@ import server/scenarios {
 import ./old_program { OldProgram }
 import ./test_pages { RefusesAll, at, page_of, photo, text, varied_page, wedding_page, whitby_page }
 
+const old_album = "<!doctype html>\nold album"
+
 fn with_pages(scene: fn()) {
   summer = OldProgram.save(varied_page())
   winter = OldProgram.save(page_of([text("Snow", at(0, 0, 50, 10))]))
@@ -13,7 +15,7 @@ fn with_pages(scene: fn()) {
   scenarios.run(
     main,
     autostart: false,
-    files: [("list.txt", "eggs"), ("album.html", "old album")],
+    files: [("list.txt", "eggs"), ("album.html", old_album)],
     () => {
       write_file("summer.scb", summer)
       write_file("winter.scb", winter)
@@ -67,7 +69,7 @@ test "every page that can't be used is named, and no album is written" with scen
         """,
     }
 
-    expect read_file("album.html") == "old album"
+    expect read_file("album.html") == old_album
   })
 }
 
@@ -84,7 +86,7 @@ test "a page that the old loader reads differently stops the album" with scenari
         """,
     }
 
-    expect read_file("album.html") == "old album"
+    expect read_file("album.html") == old_album
   })
 }
 
@@ -111,6 +113,19 @@ test "a page is never overwritten, whether or not it's an input" with scenarios 
     expect run_command("summer.scb --out {out}")
       == CommandResult { exit_code: 2, stderr: "caption-rescue: --out names a scrapbook page\n" }
     expect read_file_bytes(out) == before
+  })
+}
+
+const not_an_album =
+  "caption-rescue: --out names a file that isn't an album, which an album never replaces\n"
+
+test "an album doesn't replace a filled-in form when --form is forgotten" with scenarios {
+  with_pages(() => {
+    filled = run_command("p0.scb --form").stdout.replace(`"August" =`, `"August" = 2`)
+    write_file("answers.txt", filled)
+    expect run_command("p0.scb --out answers.txt")
+      == CommandResult { exit_code: 2, stderr: not_an_album }
+    expect read_file("answers.txt") == filled
   })
 }
 
@@ -260,7 +275,7 @@ test "every bad line is named, and nothing is written" with scenarios {
         """,
     }
 
-    expect read_file("album.html") == "old album" and read_file("new.txt") is none
+    expect read_file("album.html") == old_album and read_file("new.txt") is none
   })
 }
 
@@ -277,7 +292,7 @@ test "answers that can't be read stop the album" with scenarios {
         """,
     }
 
-    expect read_file("album.html") == "old album"
+    expect read_file("album.html") == old_album
   })
 }
 
