@@ -95,6 +95,27 @@ claim before io.save_or_print(target, _) {
   }
 }
 
+// Whatever the options are, a regular file is only replaced if it's empty or begins as an album
+// does.
+claim before io.save_or_print(target, _) {
+  if target is some(path) { is_standard_stream(path) or found_nothing_to_lose(path) }
+}
+
+spec fn is_standard_stream(path: Path) -> Bool {
+  path.display() is "/dev/stdout" | "/dev/fd/1" | "/proc/self/fd/1" | "/dev/stderr" | "/dev/fd/2"
+    | "/proc/self/fd/2"
+}
+
+spec fn found_nothing_to_lose(path: Path) -> Bool {
+  found_no_file(path)
+    or (any io.stat(asked) returned found {
+      asked == path and found is some(stat) and stat.size == 0
+    })
+    or any io.File.read_exact(file, at, _) returned start {
+      file.name == path.display() and at == 0 and start == some("<!doctype html>".bytes)
+    }
+}
+
 spec fn is_command_line(files: [cli.File]) -> Bool {
   any cli.read<Options>(_, _, _, _, _) returned options { identical(options.pages[..], files) }
 }

@@ -108,9 +108,10 @@ test "a page that only the old loader refuses stops the album" with scenarios {
 
 test "a page is never overwritten, whether or not it's an input" with scenarios {
   out = each("summer.scb", "winter.scb", "torn.scb")
+  input = each("summer.scb", "gone.scb")
   with_pages(() => {
     before = read_file_bytes(out)
-    expect run_command("summer.scb --out {out}")
+    expect run_command("{input} --out {out}")
       == CommandResult { exit_code: 2, stderr: "caption-rescue: --out names a scrapbook page\n" }
     expect read_file_bytes(out) == before
   })
@@ -126,6 +127,33 @@ test "an album doesn't replace a filled-in form when --form is forgotten" with s
     expect run_command("p0.scb --out answers.txt")
       == CommandResult { exit_code: 2, stderr: not_an_album }
     expect read_file("answers.txt") == filled
+  })
+}
+
+test "an album replaces an empty file, or an earlier album" with scenarios {
+  with_pages(() => {
+    earlier = each("", "<!doctype html>", run_command("winter.scb").stdout[..])
+    write_file("album.html", earlier)
+    expect run_command("p0.scb --out album.html").exit_code == 0
+    expect read_file("album.html") == run_command("p0.scb").stdout
+  })
+}
+
+test "any other file is refused before a page is read, and left alone" with scenarios {
+  contents = each(
+    "\n",
+    "page \"p0.scb\"\ntext 2 \"August\" = 1\n",
+    "<!doctype html",
+    "<!doctype html5>",
+    "<!DOCTYPE html>",
+    " <!doctype html>",
+    "\u{feff}<!doctype html>",
+  )
+  with_pages(() => {
+    write_file("album.html", contents)
+    expect run_command("gone.scb --out album.html")
+      == CommandResult { exit_code: 2, stderr: not_an_album }
+    expect read_file("album.html") == contents
   })
 }
 

@@ -85,7 +85,7 @@ expect_text err 'The album has 0 questions.'
 expect_text answered.html "<h3 class='wording' dir='auto'>Whitby, August 1998</h3>"
 expect_text answered.html "About <a href='#page-1-photo-1'>photo 1</a> and <a"
 
-# The answers are safe under any name, and a form replaces no file behind a link.
+# The answers are safe under any name, and neither a form nor an album replaces them behind a link.
 cp answers.txt original
 ln answers.txt hard.txt
 ln -s answers.txt soft.txt
@@ -93,9 +93,24 @@ for name in hard.txt soft.txt "$PWD/answers.txt"; do
   expect_exit 2 "$PROGRAM" seaside.scb --answers answers.txt --out "$name"
   expect_exit 2 "$PROGRAM" seaside.scb --answers "$name" --out answers.txt
   expect_exit 2 "$PROGRAM" seaside.scb --form --out "$name"
+  expect_exit 2 "$PROGRAM" seaside.scb --out "$name"
 done
 expect_exit 2 "$PROGRAM" seaside.scb --answers /dev/stdin --out answers.txt < answers.txt
 cmp answers.txt original
+
+# A form that arrives at --out while a page is being read is safe too.
+timeout 60 sh -c '{ cp answers.txt late.txt; cat seaside.scb; } > pipe' &
+expect_exit 2 timeout 60 "$PROGRAM" pipe --out late.txt
+wait $!
+cmp late.txt answers.txt
+
+# Devices take an album. So does a standard stream, even if the shell adds it to a file.
+expect_exit 0 "$PROGRAM" seaside.scb --out /dev/null
+for name in /dev/stdout /dev/fd/1 /proc/self/fd/1 /dev/stderr /dev/fd/2 /proc/self/fd/2; do
+  echo earlier > log
+  "$PROGRAM" seaside.scb --out "$name" >> log 2>&1
+  test "$(head -n 2 log | tr '\n' ' ')" = 'earlier <!doctype html> '
+done
 
 # A pipe isn't a regular file, so a form can go there.
 timeout 60 cat pipe > piped &
