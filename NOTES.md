@@ -14,9 +14,9 @@ with it alone. Leaving that one out too would take a change to rule 2.
 3. A photo completely hidden behind another never wins a caption merely by being near it.
 4. If a caption could describe either of two pictures, I'm asked until I answer, and nothing is guessed.
 5. No page gets into the album unless the old loader agrees about where every object is.
-6. Neither my scrapbook pages nor the answers being read are ever overwritten. That has two limits,
-   which README.md warns of: the shell can send what's printed over one of them, and one can arrive at
-   `--out` during a save.
+6. Neither my scrapbook pages nor the answers being read are ever overwritten, and an album never
+   replaces a form. That has two limits, which README.md warns of: the shell can send what's printed
+   over one of them, and one can arrive at `--out` during a save.
 7. A mat never keeps a caption, or is offered for one, when a picture that it frames may have it, unless
    my answer puts it there.
 8. Every answer is followed exactly, or nothing is written. No answer moves any other text, so an
@@ -48,9 +48,11 @@ with it alone. Leaving that one out too would take a change to rule 2.
 - If a caption's group has several photos and all of them are hidden, its question offers them all.
 - A picture that isn't a JPEG, PNG, GIF or BMP is replaced by a note, and keeps its captions.
 - Stickers are listed by name, and never take a caption.
-- An album at `--out` replaces an existing file, unless that begins as a scrapbook page does or is the
-  answers being read. A form replaces no regular file, even an empty one.
-- If `--out` is the answers file, or a form would replace a file, that's reported before anything is read.
+- A form replaces no regular file, even an empty one.
+- A wrong `--out` is refused before any page is read, and checked again before the save. If the file there
+  can't be read, an album leaves it alone, and exits with 3.
+- An album can go to `--out /dev/stdout` or `/dev/stderr` even if the shell adds that to a file that isn't
+  an album, since nothing is replaced. So it can by their names in /dev/fd and /proc/self/fd.
 - With `--form`, standard error still counts the questions that the album would have.
 - In the answers, everything up to the `=` is spaced and escaped just as the form writes it, and `title`
   and `none` are in lower case.

@@ -17,6 +17,9 @@ two sample pages, turn them into an album, and open tmp/album.html in a browser:
 Without `--out`, it prints the album. It exits with 1 if a page or the answers can't be used, with 2
 for a wrong command line, and with 3 if the album or the form can't be written.
 
+An album only replaces a file that's empty or begins with `<!doctype html>`, as an earlier album does. If
+`--out` names any other, such as your form, it exits with 2 and changes nothing. Pipes and devices will do.
+
 ## Answering questions and correcting pairings
 Write a form, to a file that doesn't exist yet:
 
@@ -159,9 +162,11 @@ Which files are read and written (src/main.stet):
 - **8.** With `--answers`, an album is only written if that file was read and accepted, and it's made with
   all the answers that were found there. Without it, there are none.
 - **6.** The album or the form is the only file that's written. Every run checks, before it saves, that
-  `--out` isn't the answers file or a scrapbook page, and that a form would replace no regular file.
-  Another program could still put a file there during the save. Nothing checks where printed output goes,
-  so the shell's `>` or `>>` can still ruin a page or your answers.
+  `--out` isn't the answers file or a scrapbook page, that a form would replace no regular file, and that
+  an album would replace none but one that's empty or begins with `<!doctype html>`. Another program could
+  still put a file there during the save. Nothing checks where printed output goes, so the shell's `>` or
+  `>>` can still ruin a page or your answers. An album at `--out /dev/stdout` or `/dev/stderr` can be
+  added to a form in that way too.
 - Those two cover just one answers file. **If you give `--answers` twice, the first file is ignored without
   warning, and `--out` can replace it** (a bug, in REVIEWS.md).
 

@@ -15,6 +15,8 @@ import ./old_program { OldProgram }
 import ./page { Page }
 import ./render
 
+const album_start = "<!doctype html>"
+
 type PageFiles = List<cli.File> where it.size > 0
 
 // Makes an album of scrapbook pages, with each caption beside its photo.
@@ -99,11 +101,6 @@ claim before io.save_or_print(target, _) {
 // does.
 claim before io.save_or_print(target, _) {
   if target is some(path) { is_standard_stream(path) or found_nothing_to_lose(path) }
-}
-
-spec fn is_standard_stream(path: Path) -> Bool {
-  path.display() is "/dev/stdout" | "/dev/fd/1" | "/proc/self/fd/1" | "/dev/stderr" | "/dev/fd/2"
-    | "/proc/self/fd/2"
 }
 
 spec fn found_nothing_to_lose(path: Path) -> Bool {
@@ -268,32 +265,50 @@ fn is_regular_file(path: Path) -> Bool {
   io.stat(path) is some(stat) and stat.kind is :file
 }
 
+// These are written to and never replaced, even if the shell has sent them to a regular file.
+fn is_standard_stream(path: Path) -> Bool {
+  path.display() is "/dev/stdout" | "/dev/fd/1" | "/proc/self/fd/1" | "/dev/stderr" | "/dev/fd/2"
+    | "/proc/self/fd/2"
+}
+
+fn is_replaceable(path: Path) -> Bool {
+  claim if succeeds and result { found_nothing_to_lose(path) }
+
+  stat = io.stat(path) else return true
+  stat.kind is not :file
+    or stat.size == 0
+    or io.open(path).read_exact(0, album_start.size) == album_start.bytes
+}
+
 // The reasons why nothing may be saved at --out.
 table Clash     | message: Str {
   page          | "--out names a scrapbook page"
   answers       | "--out names the answers that are being read"
   existing_file | "--out names an existing file, which a form never replaces"
+  not_an_album  | "--out names a file that isn't an album, which an album never replaces"
 }
 
 fn Clash.report(self) -> u8 {
   io.report(2, "caption-rescue: {system.unquoted_line(@message)}")
 }
 
-// Fails if saving the output would lose answers, or a form that may hold some.
-fn protect_answers(options: Options) {
+// Fails if saving the output would lose anything but an earlier album.
+fn protect_files(options: Options) {
   out = options.out else return
   if options.answers is some(file) and io.is_same_file(out.path(), file.path()) {
     fail Clash.answers
   }
 
   if options.form and is_regular_file(out.path()) { fail Clash.existing_file }
+  if is_scrapbook_page(out.path()) { fail Clash.page }
+  if not is_standard_stream(out.path()) and not is_replaceable(out.path()) {
+    fail Clash.not_an_album
+  }
 }
 
 fn deliver(options: Options, fill: fn(fn([u8]) fails io.Error) fails io.Error) {
-  protect_answers(options)
-  out = options.out?.path()
-  if out is some(path) and is_scrapbook_page(path) { fail Clash.page }
-  io.save_or_print(out, fill)
+  protect_files(options)
+  io.save_or_print(options.out?.path(), fill)
 }
 
 // Returns what the summary says of the album. For a form, that's the questions that it would have.
@@ -329,7 +344,7 @@ fn main() -> u8 {
 
   // A wrong --out is refused before the slow work. deliver checks again, and reports a failure to
   // look.
-  protect_answers(options) catch e {
+  protect_files(options) catch e {
     if e is Clash(clash) { return clash.report() }
   }
 
