@@ -338,6 +338,37 @@ test "the answers are never overwritten, even if they're bad" with scenarios {
   })
 }
 
+test "a second --answers or --out is refused, however it's spelled" with scenarios {
+  (options, name) = each(
+    ("--answers sea.txt --answers snow.txt", "--answers"),
+    ("--answers=sea.txt --answers sea.txt", "--answers"),
+    ("--answers sea.txt --out sea.txt --answers=snow.txt", "--answers"),
+    ("--out new.txt --out other.txt", "--out"),
+    ("-o new.txt --out=other.txt", "--out"),
+    ("-onew.txt -o new.txt", "--out"),
+  )
+  form = each("", "--form")
+  with_pages(() => {
+    sea = "page \"p0.scb\"\ntext 2 \"August\" = 1\n"
+    write_file("sea.txt", sea)
+    write_file("snow.txt", "page \"winter.scb\"\ntext 1 \"Snow\" = title\n")
+    expect run_command("p0.scb winter.scb {form} {options}") == CommandResult {
+      exit_code: 2,
+      stderr: "caption-rescue: {name} was given twice (see --help)\n",
+    }
+
+    expect read_file("sea.txt") == sea
+    expect read_file("new.txt") is none and read_file("other.txt") is none
+  })
+}
+
+test "an option that takes no value can be repeated" with scenarios {
+  flag = each("--form", "--skip-hidden")
+  with_pages(() => {
+    expect run_command("p0.scb {flag} {flag}") == run_command("p0.scb {flag}")
+  })
+}
+
 test "whatever fails, the album is the old one or the answered one" with scenarios {
   with_pages(() => {
     write_file("answers.txt", "page \"p0.scb\"\ntext 2 \"August\" = 1\n")
