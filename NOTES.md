@@ -19,8 +19,8 @@ with it alone. Leaving that one out too would take a change to rule 2.
    over one of them, and one can arrive at `--out` during a save.
 7. A mat never keeps a caption, or is offered for one, when a picture that it frames may have it, unless
    my answer puts it there.
-8. Every answer is followed exactly, or nothing is written. No answer moves any other text, so an
-   untouched form changes nothing.
+8. Every answer is followed exactly, or nothing is written, so no answers file that I name is ever
+   ignored. No answer moves any other text, so an untouched form changes nothing.
 9. A photo of which any part shows is never left out.
 10. Every photo is either in the album or named in its page's "Left out" note, and never both.
 11. Without `--skip-hidden`, nothing is left out, and neither the album nor the messages speak of it.
@@ -53,6 +53,7 @@ with it alone. Leaving that one out too would take a change to rule 2.
   can't be read, an album leaves it alone, and exits with 3.
 - An album can go to `--out /dev/stdout` or `/dev/stderr` even if the shell adds that to a file that isn't
   an album, since nothing is replaced. So it can by their names in /dev/fd and /proc/self/fd.
+- `--form` and `--skip-hidden` may be repeated.
 - With `--form`, standard error still counts the questions that the album would have.
 - In the answers, everything up to the `=` is spaced and escaped just as the form writes it, and `title`
   and `none` are in lower case.

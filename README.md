@@ -62,6 +62,9 @@ each `=` as it is, since it's checked against the page. Every page in the file h
 command line, in the same way: `./tmp/seaside.scb` isn't `tmp/seaside.scb`. If any line is bad, each is
 reported by its number, with the reason, and nothing is written.
 
+A run reads one answers file. Giving `--answers` more than once is a wrong command line, even for the same
+file, and so is repeating `--out` or `-o`.
+
 `--out` can't be the answers that are being read, and a form never replaces a file. Use `--out`, and not
 the shell's `>`: **`> tmp/answers.txt` empties that file before this command starts.**
 
@@ -160,15 +163,14 @@ Which files are read and written (src/main.stet):
 - Every page that you name is in the album, though a file that's named twice needn't be there twice.
   That the pages are in the order that you name them is only tested.
 - **8.** With `--answers`, an album is only written if that file was read and accepted, and it's made with
-  all the answers that were found there. Without it, there are none.
+  all the answers that were found there. Without it, there are none. That a second `--answers` is refused
+  is only tested.
 - **6.** The album or the form is the only file that's written. Every run checks, before it saves, that
   `--out` isn't the answers file or a scrapbook page, that a form would replace no regular file, and that
   an album would replace none but one that's empty or begins with `<!doctype html>`. Another program could
   still put a file there during the save. Nothing checks where printed output goes, so the shell's `>` or
   `>>` can still ruin a page or your answers. An album at `--out /dev/stdout` or `/dev/stderr` can be
   added to a form in that way too.
-- Those two cover just one answers file. **If you give `--answers` twice, the first file is ignored without
-  warning, and `--out` can replace it** (a bug, in REVIEWS.md).
 
 ## What's only tested
 - The gaps and costs, and what counts as a backdrop, against a slow model. Also that for text written on

@@ -340,7 +340,9 @@ fn agreement(pages: [NamedPage]) -> Text {
 }
 
 fn main() -> u8 {
-  options = cli.read<Options>("caption-rescue") catch e { return cli.report(e) }
+  options = cli.read<Options>("caption-rescue", reject_repeats: true) catch e {
+    return cli.report(e)
+  }
 
   // A wrong --out is refused before the slow work. deliver checks again, and reports a failure to
   // look.
