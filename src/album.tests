@@ -100,6 +100,14 @@ test "text off the page stays with its group, if that has a photo" {
   expect pairings([garden, spare, group(1), parked]) == [("parked", [])]
 }
 
+test "a caption that's covered up with its photo doesn't go to the replacement" {
+  expect pairings([
+    photo("reject", at(30, 30, 80, 60)),
+    text("Uncle Bob, blinking", at(30, 92, 80, 10)),
+    photo("better", at(20, 20, 120, 100), layer: 1),
+  ]) == [("Uncle Bob, blinking", [])]
+}
+
 const pier = photo("pier", at(10, 10, 60, 40))
 const beach = photo("beach", at(10, 70, 60, 40))
 const between = at(10, 55, 60, 10)
