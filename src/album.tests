@@ -1,5 +1,6 @@
 import ./test_pages {
-  Cell, Cells, Sketch, at, grid_mm, group, is_on_sketched_page, page_of, photo, sketched_page, text,
+  Cell, Cells, Few, Sketch, at, grid_mm, group, is_on_sketched_page, page_of, photo, sketched_page,
+  sticker, text,
 }
 
 test "an empty page makes an empty sheet" {
@@ -106,6 +107,37 @@ test "a caption that's covered up with its photo doesn't go to the replacement" 
     text("Uncle Bob, blinking", at(30, 92, 80, 10)),
     photo("better", at(20, 20, 120, 100), layer: 1),
   ]) == [("Uncle Bob, blinking", [])]
+}
+
+test "photos can cover text between them, as far as it's on the page, but stickers and text can't" {
+  expect pairings([
+    text("Under two", at(30, 20, 40, 10)),
+    text("A sliver shows", at(10, 31, 20, 10)),
+    photo("left", at(10, 10, 40, 30)),
+    photo("right", at(50, 10, 40, 30)),
+    text("On top", at(60, 12, 20, 6)),
+    sticker("star", at(58, 11, 24, 8), layer: 1),
+    text("Over that", at(60, 12, 20, 6)),
+    text("Half off the page", at(295, 20, 20, 10)),
+    photo("edge", at(280, 10, 25, 30)),
+  ])
+    == [
+      ("Under two", []),
+      ("A sliver shows", ["left"]),
+      ("On top", ["right"]),
+      ("Over that", ["right"]),
+      ("Half off the page", []),
+    ]
+}
+
+test "a group or an answer still places covered text" {
+  covered = text("covered", at(15, 20, 30, 10))
+  cake = photo("cake", at(10, 10, 40, 30))
+  far = photo("far", at(200, 10, 40, 30))
+  expect pairings([group(2), covered, far, cake]) == [("covered", ["far"])]
+  expect pairings([group(3), covered, far, cake]) == [("covered", ["cake"])]
+  expect placements(arrange(page_of([covered, cake]), Map.of_pairs([(0, Answer.photo(1))])))
+    == [(Caption { index: 0, wording: "covered" }, [1])]
 }
 
 const pier = photo("pier", at(10, 10, 60, 40))
@@ -328,6 +360,13 @@ fn is_wholly_on(sketches: [Sketch], front: Int, back: Int) -> Bool {
     and cells_on_page(sketches[front]).all(cell => cells_of(sketches[back]).has(cell))
 }
 
+// Whether some cell of the text is on bare paper, or on a photo that was painted before it.
+fn model_shows(sketches: [Sketch], seen: Map<Int, List<Point>>, caption: Int) -> Bool {
+  cells_on_page(sketches[caption]).any(cell => seen.all((index, cells) => {
+    not cells.has(cell) or (sketches[index].layer, index) < (sketches[caption].layer, caption)
+  }))
+}
+
 // Returns the photos of the group with the fewest, among those that hold the caption and any photo.
 fn model_group(objects: [Object], caption: Int) -> List<Int> {
   var fewest = List<Int>()
@@ -349,7 +388,7 @@ fn model_photos(sketches: [Sketch], seen: Map<Int, List<Point>>, caption: Int) -
   if grouped.size == 1 or rivals.is_empty() { return grouped }
 
   if grouped.is_empty() and sketches[caption].kind is :blank_text { return [] }
-  if grouped.is_empty() and cells_on_page(sketches[caption]).is_empty() { return [] }
+  if grouped.is_empty() and not model_shows(sketches, seen, caption) { return [] }
 
   written = cells_of(sketches[caption])
   if grouped.is_empty() and seen.all((_, cells) => model_gap(written, cells) > 40) { return [] }
@@ -409,6 +448,23 @@ fn expect_as_modeled(sketches: [Sketch]) {
 
 test "every caption lands where the model puts it" (sketches: List<Sketch>) {
   expect_as_modeled(sketches)
+}
+
+// Text is seldom wholly covered by chance, so here two photos are cut to fit over each, side by
+// side. Their layers decide whether they're in front.
+test "on pages full of covered text, every caption lands where the model puts it" (
+  parts: List<(Sketch, Cells, Few, Few)>,
+) {
+  expect_as_modeled(parts.flat_map(((sketch, width, left_layer, right_layer)) => {
+    var stacked: List<Sketch> = [sketch]
+    if sketch.kind is not :text { return stacked }
+    stacked.push(Sketch { ..sketch, kind: :photo, width, layer: left_layer })
+    if Cell.of(sketch.x + width) is some(x) {
+      stacked.push(Sketch { ..sketch, kind: :photo, x, layer: right_layer })
+    }
+
+    stacked
+  }))
 }
 
 // Photos seldom frame each other by chance, so these are cut to fit. Three cells are too wide.

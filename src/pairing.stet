@@ -7,7 +7,8 @@ import ./grouping {
 import ./mats { Mats, is_mat_for, passes_to }
 import ./page { Object, Page, groups_nest, is_photo }
 import ./visibility {
-  VisiblePhoto, is_hidden, is_off_page, is_on_top, is_within, lies_off_page, lies_over, lies_within,
+  VisiblePhoto, is_hidden, is_off_page, is_on_top, is_within, lies_out_of_sight, lies_over,
+  lies_within,
 }
 
 // An ungrouped text that's more than this many millimeters from every photo isn't a caption.
@@ -60,12 +61,12 @@ spec fn is_picked(page: Page, visible: [VisiblePhoto], caption: Int, photo: Int)
   }
 }
 
-// Text that's off the page or blank is stray. Only a group can tie it to a photo.
+// Text that's off the page, covered up or blank is stray. Only a group can tie it to a photo.
 pub spec fn is_stray(page: Page, text: Int) -> Bool {
   opaque
 
   object = page.objects.get(text) else return false
-  lies_off_page(page, object)
+  lies_out_of_sight(page, text)
     or (object.content is :text(wording)
       and every byte in wording.bytes { byte is ' ' | '\t' | '\r' | '\n' })
 }

@@ -5,7 +5,7 @@ import ./rect { Patch }
 
 spec fn hides_at(objects: [Object], front: Int, back: Int, x: Int, y: Int) -> Bool {
   is_photo(objects, front)
-    and is_photo(objects, back)
+    and 0 <= back < objects.size
     and objects[front].frame.has(x, y)
     and (objects[front].layer > objects[back].layer
       or (objects[front].layer == objects[back].layer and front > back))
@@ -32,12 +32,24 @@ pub fn is_off_page(page: Page, index: Int) -> Bool {
   false
 }
 
+// Whether an object is at this point of the page, with no photo in front of it there.
+spec fn is_uncovered_at(page: Page, index: Int, x: Int, y: Int) -> Bool {
+  is_on_paper(page, x, y)
+    and 0 <= index < page.objects.size
+    and page.objects[index].frame.has(x, y)
+    and every other in 0..page.objects.size { not hides_at(page.objects, other, index, x, y) }
+}
+
+// Whether photos cover all that an object has on the page, which may be nothing.
+pub spec fn lies_out_of_sight(page: Page, index: Int) -> Bool {
+  opaque
+
+  every x: Int, y: Int { not is_uncovered_at(page, index, x, y) }
+}
+
 // Whether someone who looks at this point of the page sees this photo.
 spec fn shows_at(page: Page, photo: Int, x: Int, y: Int) -> Bool {
-  is_on_paper(page, x, y)
-    and is_photo(page.objects, photo)
-    and page.objects[photo].frame.has(x, y)
-    and every other in 0..page.objects.size { not hides_at(page.objects, other, photo, x, y) }
+  is_photo(page.objects, photo) and is_uncovered_at(page, photo, x, y)
 }
 
 pub spec fn is_hidden(page: Page, photo: Int) -> Bool {
@@ -64,7 +76,7 @@ pub proof fn a_covered_photo_is_hidden(page: Page, front: Int, back: Int) {
 pub spec fn lies_over(objects: [Object], front: Int, back: Int) -> Bool {
   opaque
 
-  any x: Int, y: Int {
+  is_photo(objects, back) and any x: Int, y: Int {
     hides_at(objects, front, back, x, y) and objects[back].frame.has(x, y)
   }
 }
