@@ -25,6 +25,7 @@ with it alone. Leaving that one out too would take a change to rule 2.
 10. Every photo is either in the album or named in its page's "Left out" note, and never both.
 11. Without `--skip-hidden`, nothing is left out, and neither the album nor the messages speak of it.
     The form and its messages are the same with the option and without it.
+12. Text that's completely covered never goes to a photo merely by being near it.
 
 ## Other rules
 - If any page is missing, damaged or read differently by the two loaders, each such page is named and
@@ -38,7 +39,7 @@ with it alone. Leaving that one out too would take a change to rule 2.
 - A question offers every photo that fits, even three or more.
 - Several photos can hide one between them. Stickers and text hide nothing. A photo that's wholly off
   the page is hidden.
-- A hidden photo that's in the album has a remark that it was hidden.
+- A hidden photo that's in the album has a remark that it was hidden. Covered text has none.
 - `--skip-hidden` leaves out each hidden photo that no text belongs to. Even a blank caption keeps one in.
   No text moves, and the photos that stay keep their order and their numbers.
 - A page that lost photos ends with one note, after any stickers, that names them in order of number. It's

@@ -94,7 +94,9 @@ left out of all that's measured here.
    those compete, at any distance.
 2. **Reach.** Other text that's more than 40 mm from every photo that can be seen is listed by itself.
    So is any that has no area on the page, even if it touches the edge, and any that's blank: empty, or
-   only spaces, tabs, carriage returns and line feeds.
+   only spaces, tabs, carriage returns and line feeds. So is *covered* text, all of whose part on the page
+   is behind photos, even several. Stickers and text cover nothing, and text that partly shows is measured
+   whole.
 3. **Position.** Each photo that can be seen gets a cost, measured on its visible part: the gap in
    millimeters (across plus down), up to 20 more for not lining up with the caption, and up to 20 more
    for the share of the caption that isn't on it. The lowest cost wins.
@@ -120,7 +122,8 @@ The numbers are those of the rules in NOTES.md. The proofs are about what a run 
 that a run finishes, or that it accepts a page or an answer.
 
 They all take a photo to be a solid rectangle, whatever its picture is. **So a photo that you can only see
-through a clear part of another, such as a PNG frame, counts as hidden, and can be left out.**
+through a clear part of another, such as a PNG frame, counts as hidden, and can be left out.** Text behind
+such a frame counts as covered.
 
 Where text and photos go, whatever you answer (src/album.stet):
 - **1.** Every piece of text on a page appears exactly once, with its wording unchanged.
@@ -140,7 +143,8 @@ Where text goes if it has no answer:
 - **7.** A mat, as step 6 defines one, never keeps a caption or is offered for one, unless the caption is
   grouped with it and with none of the pictures that it frames.
 - **8.** Where it goes depends on the page alone, so no answer moves it.
-- Text that's blank or has no area on the page is listed by itself, unless it's grouped with a photo.
+- **12.** Text that's covered, is blank or has no area on the page is listed by itself, unless it's grouped
+  with a photo.
 
 Which photos are left out:
 - **9.** Only hidden photos are.

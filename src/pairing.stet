@@ -7,7 +7,7 @@ import ./grouping {
 import ./mats { Mats, is_mat_for, passes_to }
 import ./page { Object, Page, groups_nest, is_photo }
 import ./visibility {
-  VisiblePhoto, is_hidden, is_off_page, is_on_top, is_within, lies_out_of_sight, lies_over,
+  VisiblePhoto, is_hidden, is_on_top, is_out_of_sight, is_within, lies_out_of_sight, lies_over,
   lies_within,
 }
 
@@ -219,7 +219,7 @@ fn needs_a_group(page: Page, text: Int) -> Bool {
   proved require 0 <= text < page.objects.size
   claim result == is_stray(page, text)
 
-  is_off_page(page, text)
+  is_out_of_sight(page, text)
     or (page.objects[text].content is :text(wording)
       and wording.bytes.all(byte => blanks.has(byte)))
 }

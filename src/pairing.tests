@@ -136,7 +136,8 @@ test "text written on a photo is about that one, or one on top of it" (sketches:
   for under in visible {
     for part in under.parts {
       corner = at(part.across.start, part.down.start, grid_mm, grid_mm)
-      written = Page { ..page, objects: page.objects + [text("caption", corner)] }
+      on_top = text("caption", corner, layer: page.objects[under.index].layer)
+      written = Page { ..page, objects: page.objects + [on_top] }
       named = photos_picked(written, visible, page.objects.size)
       expect not named.is_empty()
       expect named.all(other => other == under.index or is_drawn_over(page, other, under.index))

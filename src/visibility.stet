@@ -1,5 +1,5 @@
-// Which parts of a photo can be seen. Nothing beyond the page's edges can. Only other photos cover
-// it, since the rectangle of a sticker or a text may be mostly clear.
+// Which parts of a photo or a text can be seen. Nothing beyond the page's edges can. Only photos
+// cover it, since the rectangle of a sticker or a text may be mostly clear.
 import ./page { Object, Page, is_photo }
 import ./rect { Patch }
 
@@ -15,23 +15,6 @@ spec fn is_on_paper(page: Page, x: Int, y: Int) -> Bool {
   0 <= x < page.width and 0 <= y < page.height
 }
 
-// Whether an object has no area on the page. It may still touch an edge.
-pub spec fn lies_off_page(page: Page, object: Object) -> Bool {
-  opaque
-
-  every x: Int, y: Int { not (is_on_paper(page, x, y) and object.frame.has(x, y)) }
-}
-
-pub fn is_off_page(page: Page, index: Int) -> Bool {
-  proved require 0 <= index < page.objects.size
-  claim result == lies_off_page(page, page.objects[index])
-
-  frame = page.trimmed_frame(index) else return true
-  prove is_on_paper(page, frame.across.start, frame.down.start)
-    and page.objects[index].frame.has(frame.across.start, frame.down.start)
-  false
-}
-
 // Whether an object is at this point of the page, with no photo in front of it there.
 spec fn is_uncovered_at(page: Page, index: Int, x: Int, y: Int) -> Bool {
   is_on_paper(page, x, y)
@@ -45,6 +28,69 @@ pub spec fn lies_out_of_sight(page: Page, index: Int) -> Bool {
   opaque
 
   every x: Int, y: Int { not is_uncovered_at(page, index, x, y) }
+}
+
+// This stops at the first part that shows. Finding them all, as for a photo, would be slow for a
+// large text behind many photos.
+pub fn is_out_of_sight(page: Page, index: Int) -> Bool {
+  proved require 0 <= index < page.objects.size
+  claim result == lies_out_of_sight(page, index)
+
+  objects = page.objects
+  whole = page.trimmed_frame(index) else return true
+
+  // Each part that's left to look at, with the first object that may still cover some of it.
+  var pending: List<(Patch, Int)> = [(whole, 0)]
+  while pending.pop() is some((part, start)) {
+    invariant every item in pending {
+      whole.contains(item.0)
+        and 0 <= item.1 <= objects.size
+        and is_clear_of(objects, item.1, index, item.0)
+    }
+
+    invariant every x: Int, y: Int {
+      if is_uncovered_at(page, index, x, y) { pending.any(item => item.0.has(x, y)) }
+    }
+
+    front = next_cover(objects, index, part, start) else {
+      prove is_uncovered_at(page, index, part.across.start, part.down.start)
+      return false
+    }
+
+    pending.append(part.without(objects[front].frame.patch()).map(rest => (rest, front + 1)))
+  }
+
+  true
+}
+
+// Whether none of the first objects hides any of this part of the one at the back.
+spec fn is_clear_of(objects: [Object], count: Int, back: Int, part: Patch) -> Bool {
+  every front in 0..count {
+    every x: Int, y: Int {
+      not (part.has(x, y) and hides_at(objects, front, back, x, y))
+    }
+  }
+}
+
+// Returns the first photo that covers any of this part of an object. None before `start` does.
+fn next_cover(objects: [Object], back: Int, part: Patch, start: Int) -> Int? {
+  proved require 0 <= back < objects.size, 0 <= start <= objects.size
+  proved require is_clear_of(objects, start, back, part)
+  claim is_clear_of(objects, result else objects.size, back, part)
+  claim if result is some(front) {
+    is_photo(objects, front) and (objects[front].layer, front) > (objects[back].layer, back)
+  }
+
+  layer = objects[back].layer
+  for front in start..objects.size {
+    invariant is_clear_of(objects, front, back, part)
+
+    other = objects[front]
+    if other.content is not :photo(_) or (other.layer, front) <= (layer, back) { continue }
+    if other.frame.patch().overlaps(part) { return front }
+  }
+
+  none
 }
 
 // Whether someone who looks at this point of the page sees this photo.
