@@ -169,6 +169,15 @@ test "a form with only carriage returns isn't taken for one comment" {
   expect mistakes("# Mine\rand yours\n# text 2 \"August\" = 1\n") == []
 }
 
+const after_comment =
+  "it has more after the form's comment, but answers go after the = on the text's own line"
+
+test "an answer after the question, or a text that's joined to its comment, is reported" {
+  expect mistakes_under("whitby", "# Question: photo 1 or photo 2? 2\ntext 2 \"August\" =")
+    == ["2: {after_comment}"]
+  expect mistakes_under("whitby", `# With photo 2text 4 "Low tide" = 1`) == ["2: {after_comment}"]
+}
+
 // The rest goes the whole round on generated pages, by reading only the form and the album.
 type Pick = Int where 0 <= it <= 5
 type Reply = nothing | title | by_itself | numbers(first: Pick, more: List<Pick>)
