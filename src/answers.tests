@@ -178,6 +178,77 @@ test "an answer after the question, or a text that's joined to its comment, is r
   expect mistakes_under("whitby", `# With photo 2text 4 "Low tide" = 1`) == ["2: {after_comment}"]
 }
 
+test "the form's comments take only blanks after them, whatever photos they name" {
+  comment = each(
+    "# By itself",
+    "# With photo 1",
+    "# With photo 0099",
+    "# Grouped with photo 18446744073709551617",
+    "# Question: photo 2 or photo 2?",
+    "# Question: photo 10, photo 9, photo 8 or photo 70?",
+    " \t# By itself",
+  )
+  expect mistakes_under("whitby", comment + each("", " \t ", " \r")) == []
+  more = each(" 2", "\ttitle", "?", "s", " = 1", " # mine", "\u{a0}", "\rtext 2 \"August\" = 1")
+  expect mistakes_under("whitby", comment + more) == ["2: {after_comment}"]
+  expect mistakes(concat([comment, [0xeb]])) == ["1: {after_comment}"]
+}
+
+test "any other comment is free" {
+  comment = each(
+    `# text 4 "Low tide" = 1`,
+    `#text 4 "Low tide" = 1`,
+    "# Question: who took these? Ask Tom",
+    "# Question: photo 1? 2",
+    "# Question: photo 1, photo 2? 2",
+    "# Question: photo 1 or photo 2, I wonder",
+    "# Question: photo 1 or photo 2 or photo 3? 2",
+    "# Question: photo 1 or photo ? 2",
+    "# With photo albums, ask Tom",
+    "# With photos 1 and 2",
+    "# Grouped with photo",
+    "# by itself, I think",
+    "## By itself 2",
+    "# Was: # With photo 1 2",
+  )
+  expect mistakes_under("whitby", comment) == []
+}
+
+// These take their comments from the form, so one that it learns to write is tried too.
+test "whichever line an answer is typed on, it's followed or reported" (sketches: List<Sketch>) {
+  named = NamedPage("page", sketched_page(sketches))
+  lines = Form.of([named], [Map()]).text.lines().map(line => copy line)
+  for position in 1..lines.size {
+    var typed = copy lines
+    typed[position].add(" none")
+    expect_followed_or_reported(typed, position, named)
+  }
+}
+
+test "a text's line that's joined to the one above is followed or reported" (
+  sketches: List<Sketch>,
+) {
+  named = NamedPage("page", sketched_page(sketches))
+  lines = Form.of([named], [Map()]).text.lines().map(line => copy line)
+  for position, line in lines {
+    if not line.starts_with("text ") { continue }
+    var joined = copy lines
+    _ = joined.remove(position)
+    joined[position - 1].add("{line} none")
+    expect_followed_or_reported(joined, position - 1, named)
+  }
+}
+
+// The line at this position has the only answer.
+fn expect_followed_or_reported(lines: [Text], position: Int, named: NamedPage) {
+  given = parse(lines.join("\n"), [named]) catch e {
+    expect e.lines.map(line => line.number) == [position + 1]
+    return
+  }
+
+  expect given[0].values() == [Answer.no_photo]
+}
+
 // The rest goes the whole round on generated pages, by reading only the form and the album.
 type Pick = Int where 0 <= it <= 5
 type Reply = nothing | title | by_itself | numbers(first: Pick, more: List<Pick>)
