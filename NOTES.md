@@ -63,5 +63,7 @@ with it alone. Leaving that one out too would take a change to rule 2.
 - The lines under a repeated page line are still checked. Those under a mistyped one, such as
   `page p0.scb`, aren't, since it names no page in this run.
 - A line of the answers that isn't UTF-8 is bad, unless it's a comment.
+- A comment counts as the form's if it's spelled and spaced just as the form writes one, so a question has
+  to offer two photos or more. More after one is bad anywhere in the file, even if the line is indented.
 - A carriage return by itself doesn't end a line. A comment is bad if a text line follows one inside it,
   since that answer would be lost.

@@ -62,6 +62,11 @@ each `=` as it is, since it's checked against the page. Every page in the file h
 command line, in the same way: `./tmp/seaside.scb` isn't `tmp/seaside.scb`. If any line is bad, each is
 reported by its number, with the reason, and nothing is written.
 
+Answers only count after the `=` on the text's own line. So a line is bad if it begins with a comment that
+the form writes above a text, and has more than spaces or tabs after it, as in
+`# Question: photo 1 or photo 2? 2`. Other comments are free, even a text's line with `#` put before it.
+Comments aren't compared with the page, so **changing only a comment's number does nothing.**
+
 A run reads one answers file. Giving `--answers` more than once is a wrong command line, even for the same
 file, and so is repeating `--out` or `-o`.
 
@@ -180,7 +185,8 @@ Which files are read and written (src/main.stet):
 - The gaps and costs, and what counts as a backdrop, against a slow model. Also that for text written on
   a photo, steps 1 to 5 only pick that photo, or one on top of it, unless the text is grouped.
 - What the form says, what each line of the answers means, and that every bad line is reported. One test
-  fills in the forms of generated pages, and reads back the album and the next form.
+  fills in the forms of generated pages, and reads back the album and the next form. Two more type an
+  answer on the wrong line, or join a text's line to the one above.
 - That each place keeps reading order.
 - The rest of the HTML: each photo's picture, in each of the four formats, the links that name the photos
   of a question or a shared caption, the pages' headings, the list of pages that have questions, and the

@@ -53,11 +53,41 @@ fn decoded(line: [u8]) -> Str {
   line.utf8() else fail Mistake { reason: "it isn't saved as UTF-8" }
 }
 
-// A form that's saved with only carriage returns is one long comment, which would hide its answers.
+// Fails if the comment would hide an answer.
 fn check_comment(line: [u8]) {
+  if after_form_comment(line) is some(more) and not more.is_empty() {
+    fail Mistake {
+      reason: "it has more after the form's comment, but answers go after the = on the text's own line",
+    }
+  }
+
+  // A form that's saved with only carriage returns is one long comment.
   if line.split('\r').any(part => part.trim_chars(blanks).starts_with("text ")) {
     fail Mistake { reason: "it runs on into a text, after a carriage return with no line feed" }
   }
+}
+
+// If the line begins with a comment that the form writes above a text, this returns the rest.
+fn after_form_comment(line: [u8]) -> [u8]? {
+  if line.strip_prefix("# With ") is some(rest) { return after_photo(rest) }
+  if line.strip_prefix("# Grouped with ") is some(rest) { return after_photo(rest) }
+  if line.strip_prefix("# Question: ") is some(rest) { return after_choices(rest) }
+  line.strip_prefix("# By itself")
+}
+
+// Skips a list such as "photo 1, photo 2 or photo 3?".
+fn after_choices(words: [u8]) -> [u8]? {
+  var rest = try after_photo(words)
+  while rest.strip_prefix(", ") is some(next) { rest = try after_photo(next) }
+  rest = try after_photo(try rest.strip_prefix(" or "))
+  rest.strip_prefix("?")
+}
+
+// Skips a name such as "photo 12".
+fn after_photo(words: [u8]) -> [u8]? {
+  rest = try words.strip_prefix("photo ")
+  end = rest.find_where(byte => not byte.is_digit()) else rest.size
+  if end == 0 { none } else { rest[end..] }
 }
 
 type CurrentPage = before_any_page | unknown_page | page(position: Int)
