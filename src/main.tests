@@ -520,3 +520,24 @@ test "--skip-hidden changes nothing with --form" with scenarios {
       """
   })
 }
+
+fn page_with_scan(name: Str) -> List<u8> {
+  OldProgram.save(page_of([
+    photo(name, at(10, 10, 60, 40), picture: "II*\u{0}"),
+    text("Mother, 1951", at(10, 52, 60, 10)),
+  ]))
+}
+
+test "a picture that can't be shown is named before the summary" with scenarios {
+  scan = page_with_scan("scan.tif")
+  with_pages(() => {
+    write_file("p1.scb", scan)
+    expect run_command("summer.scb p1.scb -o album.html") == CommandResult {
+      stderr: """
+        caption-rescue: p1.scb: photo 1 (scan.tif) can't be shown
+        The old loader agrees about 8 objects on 2 pages. The album has 0 questions.
+
+        """,
+    }
+  })
+}
