@@ -47,7 +47,9 @@ with it alone. Leaving that one out too would take a change to rule 2.
 - With `--skip-hidden`, an album's summary ends by counting the photos that were left out, even if that's
   0. It doesn't count hidden photos that stayed.
 - If a caption's group has several photos and all of them are hidden, its question offers them all.
-- A picture that isn't a JPEG, PNG, GIF or BMP is replaced by a note, and keeps its captions.
+- A picture's format goes by its first bytes, and not its name. One that's damaged after those gets no note,
+  and no line on standard error.
+- On standard error, a line break in a name is escaped, as in `\x0a`.
 - Stickers are listed by name, and never take a caption.
 - A form replaces no regular file, even an empty one.
 - A wrong `--out` is refused before any page is read, and checked again before the save. If the file there

@@ -20,6 +20,12 @@ for a wrong command line, and with 3 if the album or the form can't be written.
 An album only replaces a file that's empty or begins with `<!doctype html>`, as an earlier album does. If
 `--out` names any other, such as your form, it exits with 2 and changes nothing. Pipes and devices will do.
 
+The album can show JPEG, PNG, GIF and BMP pictures. Any other, such as a TIFF or a WebP, is replaced by a
+note, and keeps its captions. Once the album is written, standard error names each such photo that's in it,
+before the summary:
+
+    caption-rescue: p1.scb: photo 1 (scan.tif) can't be shown
+
 ## Answering questions and correcting pairings
 Write a form, to a file that doesn't exist yet:
 
@@ -193,6 +199,7 @@ Which files are read and written (src/main.stet):
   stickers. The tests read it with an HTML tokenizer, but not in a browser.
 - That `--skip-hidden` takes a photo's picture out with its figure, and changes nothing else in the album
   but the note. Also its count on standard error, and that it changes nothing with `--form`.
+- That standard error names just the photos in the album that can't be shown, in order.
 - The C module, and that sound pages are accepted and read correctly.
 - That pages are in the order that they're named, and that a file that's named twice appears only once,
   in its first place.

@@ -323,6 +323,12 @@ fn write_output(options: Options, take pages: List<NamedPage>, given: [Answers])
 
   chapters = album.chapters_of(pages, given, options.skip_hidden)
   deliver(options, add => render.write_album(chapters, add))
+  for chapter in chapters {
+    for (number, name) in render.unshown_photos(chapter) {
+      complain("{chapter.file_name}: photo {number} ({name}) can't be shown")
+    }
+  }
+
   questions = question_count(chapters.sum(chapter => chapter.sheet.questions.size))
   if not options.skip_hidden { return questions }
 

@@ -421,13 +421,13 @@ test "a new form carries the answers over, and has room for a new page's" with s
 
 fn with_hidden_photos(scene: fn()) {
   lawn = OldProgram.save(page_of([
-    photo("blurry", at(10, 10, 60, 40)),
+    photo("blurry", at(10, 10, 60, 40), picture: "GIF89a"),
     photo("lawn", at(10, 10, 60, 40), picture: "GIF89a"),
     text("The new lawn", at(10, 52, 60, 10)),
   ]))
   spares = OldProgram.save(page_of([
-    photo("extra", at(320, 60, 40, 40)),
-    photo("spare", at(320, 10, 40, 40)),
+    photo("extra", at(320, 60, 40, 40), picture: "GIF89a"),
+    photo("spare", at(320, 10, 40, 40), picture: "GIF89a"),
   ]))
   mat = OldProgram.save(page_of([
     photo("mat", at(10, 10, 112, 92), picture: "GIF89a"),
@@ -551,7 +551,7 @@ test "its line is one line, whatever the names hold" with scenarios {
   with_pages(() => {
     write_file("p\n1.scb", scan)
     expect run_command("'p\n1.scb'").stderr.lines()[0]
-      == `caption-rescue: p\u{a}1.scb: photo 1 (Zoë's\u{d}\u{a}"scan"\u{2028}`
+      == `caption-rescue: p\x0a1.scb: photo 1 (Zoë's\x0d\x0a"scan"\xe2\x80\xa8`
         + "{long}) can't be shown"
   })
 }

@@ -194,6 +194,18 @@ fn picture(photo: Photo) -> Html {
   "<img src='{address}' alt='{photo.name}'>"
 }
 
+// Returns the number and the name of each photo whose figure has a note in place of its picture.
+pub fn unshown_photos(chapter: Chapter) -> List<(Int, Text)> {
+  var found = List<(Int, Text)>()
+  for at, entry in chapter.sheet.entries {
+    if chapter.left_out.has(entry.photo) { continue }
+    photo = photo_of(chapter, entry)
+    if picture_format(photo.picture) is none { found.push((at + 1, photo.name)) }
+  }
+
+  found
+}
+
 type PictureFormat = jpeg | png | gif | bmp
 
 fn picture_format(bytes: [u8]) -> PictureFormat? {
