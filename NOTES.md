@@ -1,12 +1,5 @@
 # Notes
 
-## Open question
-Should `--skip-hidden` leave out a hidden photo that some text belongs to? Its ticket says to leave out
-hidden photos, but doesn't say what becomes of their text, and rules 1, 2, 4 and 8 still have to hold.
-So for now a hidden photo **stays in the album** if it has a caption (by grouping or by my answer), shares
-one, or is offered in a question. I can free it by answering differently, unless a caption is grouped
-with it alone. Leaving that one out too would take a change to rule 2.
-
 ## Rules that must always hold
 1. Every piece of text, even blank or off the page, appears exactly once in the album, with its wording
    unchanged, whatever I answer.
@@ -40,8 +33,9 @@ with it alone. Leaving that one out too would take a change to rule 2.
 - Several photos can hide one between them. Stickers and text hide nothing. A photo that's wholly off
   the page is hidden.
 - A hidden photo that's in the album has a remark that it was hidden. Covered text has none.
-- `--skip-hidden` leaves out each hidden photo that no text belongs to. Even a blank caption keeps one in.
-  No text moves, and the photos that stay keep their order and their numbers.
+- `--skip-hidden` leaves out each hidden photo that no text belongs to. One stays if it has a caption, even
+  a blank one, shares one or is offered in a question. No text moves, and the photos that stay keep their
+  order and their numbers.
 - A page that lost photos ends with one note, after any stickers, that names them in order of number. It's
   still in the album if it lost them all.
 - With `--skip-hidden`, an album's summary ends by counting the photos that were left out, even if that's
