@@ -49,6 +49,12 @@ static sb_object mats(int i) {
   return i % 2 == 0 ? photo(inset, inset, 40000 - inset, 40000 - inset) : caption(0, -9);
 }
 
+/* A hundred large texts, behind a mosaic that needs 62,500 of its tiles to cover them. */
+static sb_object buried(int i) {
+  if (i < 100) return (sb_object){SB_TEXT, 0, 0, 0, 2500, 2500, .label = "words"};
+  return photo((i - 100) % 250 * 10, (i - 100) / 250 * 10, 10, 10);
+}
+
 static const struct {
   const char *name;
   sb_object (*object)(int);
@@ -60,6 +66,7 @@ static const struct {
   {"nested", nested, SB_MAX_OBJECTS},
   {"backdrop", backdrop, SB_MAX_OBJECTS},
   {"mats", mats, SB_MAX_OBJECTS},
+  {"buried", buried, SB_MAX_OBJECTS},
 };
 
 int main(int argc, char **argv) {
