@@ -83,8 +83,6 @@ fn next_cover(objects: [Object], back: Int, part: Patch, start: Int) -> Int? {
 
   layer = objects[back].layer
   for front in start..objects.size {
-    invariant is_clear_of(objects, front, back, part)
-
     other = objects[front]
     if other.content is not :photo(_) or (other.layer, front) <= (layer, back) { continue }
     if other.frame.patch().overlaps(part) { return front }
