@@ -206,7 +206,7 @@ Which files are read and written (src/main.stet):
 - That the album's bytes, and no others, reach the output, and that the old album is left whole if saving
   fails.
 - Size. 500 pages with 500 MB of pictures took 3 seconds and about 500 MB of memory. The time for one
-  page grows with at least the square of its objects. Four pages with the format's maximum of 65,535
-  took up to about 70 seconds each, and a fifth, which is one mat 32,767 layers deep, took 4 minutes
+  page grows with at least the square of its objects. Five pages with the format's maximum of 65,535
+  took up to about 80 seconds each, and a sixth, which is one mat 32,767 layers deep, took 4 minutes
   (slow/fullest_pages.sh). Those aren't the worst. If photos cross like a lattice, it grows with the
   cube, and 2,000 of them took 10 seconds. A form takes about as long as its album.
