@@ -5,12 +5,12 @@
 // written.
 import cli
 import io
-import system
 import ./album { Answers, NamedPage, are_answers_for, leaves_out_as_asked }
 import ./answers { BadAnswers }
 import ./cross_check { Disagreement }
 import ./form { Form }
 import ./loader { Damage }
+import ./messages { Written, complain, give_up }
 import ./old_program { OldProgram }
 import ./page { Page }
 import ./render
@@ -124,8 +124,6 @@ spec fn loaders_agree(file: cli.File, page: Page) -> Bool {
       and any OldProgram.load(given) returned old_page { given == contents and old_page == page }
   }
 }
-
-fn complain(message: Str) { Log.line("caption-rescue: {system.unquoted_line(message)}") }
 
 spec fn has_file_at(files: [cli.File], device: Int, inode: Int) -> Bool {
   any io.stat(asked) returned found {
@@ -288,10 +286,6 @@ table Clash     | message: Str {
   not_an_album  | "--out names a file that isn't an album, which an album never replaces"
 }
 
-fn Clash.report(self) -> u8 {
-  io.report(2, "caption-rescue: {system.unquoted_line(@message)}")
-}
-
 // Fails if saving the output would lose anything but an earlier album.
 fn protect_files(options: Options) {
   out = options.out else return
@@ -311,73 +305,50 @@ fn deliver(options: Options, fill: fn(fn([u8]) fails io.Error) fails io.Error) {
   io.save_or_print(options.out?.path(), fill)
 }
 
-// Returns what the summary says of the album. For a form, that's the questions that it would have.
-fn write_output(options: Options, take pages: List<NamedPage>, given: [Answers]) -> Text {
+fn write_output(options: Options, take pages: List<NamedPage>, given: [Answers]) -> Written {
   proved require are_answers_for(pages, given)
 
   if options.form {
     form = Form.of(pages, given)
     deliver(options, add => add(form.text))
-    return question_count(form.open_questions)
+    return :form(form)
   }
 
   chapters = album.chapters_of(pages, given, options.skip_hidden)
   deliver(options, add => render.write_album(chapters, add))
-  for chapter in chapters {
-    for (number, name) in render.unshown_photos(chapter) {
-      complain("{chapter.file_name}: photo {number} ({name}) can't be shown")
-    }
-  }
-
-  questions = question_count(chapters.sum(chapter => chapter.sheet.questions.size))
-  if not options.skip_hidden { return questions }
-
-  left_out = chapters.sum(chapter => chapter.left_out.size)
-  "{questions} It leaves out {left_out.with_noun("hidden photo", "hidden photos")}."
-}
-
-fn question_count(count: Int) -> Text {
-  "The album has {count.with_noun("question", "questions")}."
-}
-
-fn agreement(pages: [NamedPage]) -> Text {
-  objects = pages.sum(named => named.page.objects.size).with_noun("object", "objects")
-  "The old loader agrees about {objects} on {pages.size.with_noun("page", "pages")}."
+  :album(chapters, options.skip_hidden)
 }
 
 fn main() -> u8 {
-  options = cli.read<Options>("caption-rescue", reject_repeats: true) catch e {
+  options = cli.read<Options>(messages.command_name, reject_repeats: true) catch e {
     return cli.report(e)
   }
 
   // A wrong --out is refused before the slow work. deliver checks again, and reports a failure to
   // look.
   protect_files(options) catch e {
-    if e is Clash(clash) { return clash.report() }
+    if e is Clash(clash) { return give_up(2, clash.message) }
   }
 
   output = if options.form { "form" } else { "album" }
   files = distinct_files(options.pages)
   pages = read_pages(files)
   if pages.size < files.size {
-    complain("no {output} was written, since it would be missing text")
-    return 1
+    return give_up(1, "no {output} was written, since it would be missing text")
   }
 
-  given = read_answers(options.answers, pages) else {
-    complain("no {output} was written, since the answers can't be followed")
-    return 1
-  }
+  given = read_answers(options.answers, pages)
+    else return give_up(1, "no {output} was written, since the answers can't be followed")
 
-  agreed = agreement(pages)
-  outcome = write_output(options, pages, given) catch e {
+  agreed = messages.agreement(pages)
+  written = write_output(options, pages, given) catch e {
     return match e {
-      Clash(clash) => clash.report()
-      io.Error(error) => io.report(3, "caption-rescue: the {output} couldn't be written: {error}")
+      Clash(clash) => give_up(2, clash.message)
+      io.Error(error) => give_up(3, "the {output} couldn't be written: {error}")
     }
   }
 
-  summary = "{agreed} {outcome}"
-  Log.line(system.unquoted_line(summary))
+  if written is :album(chapters, _) { messages.warn_of_unshown_photos(chapters) }
+  messages.print_summary(agreed, written)
   0
 }
