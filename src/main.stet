@@ -15,7 +15,7 @@ import ./old_program { OldProgram }
 import ./page { Page }
 import ./render
 
-const album_start = "<!doctype html>"
+part output
 
 type PageFiles = List<cli.File> where it.size > 0
 
@@ -74,43 +74,17 @@ claim before render.write_album(chapters, _) {
 // It's never written twice.
 claim before render.write_album(_, _) { not render.write_album called }
 
-// The output is the only file that's ever changed, and it's never saved over a page.
+// The output is the only file that's ever changed.
 claim never uses files except [files.read, io.save_or_print]
 
-claim before io.save_or_print(target, _) {
-  if target is some(path) { last is_scrapbook_page(path) returned false }
-}
-
-// Nor is it saved over the answers that are being read.
+// It's only saved if its path has just passed check_out_path, with the command line's options.
+// That function's claims say what this protects.
 claim before io.save_or_print(target, _) {
   any cli.read<Options>(_, _, _, _, _) returned options {
-    if target is some(path) and options.answers is some(file) {
-      last io.is_same_file(first, second) returned false and first == path and second == file.path()
+    if target is some(path) {
+      last check_out_path(path, checked_with) returned _ and identical(checked_with, options)
     }
   }
-}
-
-// A form replaces no regular file.
-claim before io.save_or_print(target, _) {
-  any cli.read<Options>(_, _, _, _, _) returned options {
-    if options.form and target is some(path) { last is_regular_file(path) returned false }
-  }
-}
-
-// Whatever the options are, a regular file is only replaced if it's empty or begins as an album
-// does.
-claim before io.save_or_print(target, _) {
-  if target is some(path) { is_standard_stream(path) or found_nothing_to_lose(path) }
-}
-
-spec fn found_nothing_to_lose(path: Path) -> Bool {
-  found_no_file(path)
-    or (any io.stat(asked) returned found {
-      asked == path and found is some(stat) and stat.size == 0
-    })
-    or any io.File.read_exact(file, at, _) returned start {
-      file.name == path.display() and at == 0 and start == some("<!doctype html>".bytes)
-    }
 }
 
 spec fn is_command_line(files: [cli.File]) -> Bool {
@@ -238,73 +212,6 @@ fn read_answers(file: cli.File?, pages: [NamedPage]) -> List<Answers>? {
   }
 }
 
-spec fn found_no_file(path: Path) -> Bool {
-  any io.stat(asked) returned found {
-    asked == path and not (found is some(entry) and entry.kind is :file)
-  }
-}
-
-// This goes by the contents, since `--out *.scb` names a page that isn't one of the inputs.
-fn is_scrapbook_page(path: Path) -> Bool {
-  // It only says no if there's no regular file there, or it has read a start that isn't a page's.
-  claim if succeeds and not result {
-    found_no_file(path) or any io.File.read_exact(file, at, size) returned start {
-      file.name == path.display() and at == 0 and size == 4 and start != some("SCRP".bytes)
-    }
-  }
-
-  stat = io.stat(path) else return false
-  stat.kind is :file and io.open(path).read_exact(0, loader.magic.size) == loader.magic.bytes
-}
-
-fn is_regular_file(path: Path) -> Bool {
-  claim if succeeds and not result { found_no_file(path) }
-
-  io.stat(path) is some(stat) and stat.kind is :file
-}
-
-// These are written to and never replaced, even if the shell has sent them to a regular file.
-fn is_standard_stream(path: Path) -> Bool {
-  path.display() is "/dev/stdout" | "/dev/fd/1" | "/proc/self/fd/1" | "/dev/stderr" | "/dev/fd/2"
-    | "/proc/self/fd/2"
-}
-
-fn is_replaceable(path: Path) -> Bool {
-  claim if succeeds and result { found_nothing_to_lose(path) }
-
-  stat = io.stat(path) else return true
-  stat.kind is not :file
-    or stat.size == 0
-    or io.open(path).read_exact(0, album_start.size) == album_start.bytes
-}
-
-// The reasons why nothing may be saved at --out.
-table Clash     | message: Str {
-  page          | "--out names a scrapbook page"
-  answers       | "--out names the answers that are being read"
-  existing_file | "--out names an existing file, which a form never replaces"
-  not_an_album  | "--out names a file that isn't an album, which an album never replaces"
-}
-
-// Fails if saving the output would lose anything but an earlier album.
-fn protect_files(options: Options) {
-  out = options.out else return
-  if options.answers is some(file) and io.is_same_file(out.path(), file.path()) {
-    fail Clash.answers
-  }
-
-  if options.form and is_regular_file(out.path()) { fail Clash.existing_file }
-  if is_scrapbook_page(out.path()) { fail Clash.page }
-  if not is_standard_stream(out.path()) and not is_replaceable(out.path()) {
-    fail Clash.not_an_album
-  }
-}
-
-fn deliver(options: Options, fill: fn(fn([u8]) fails io.Error) fails io.Error) {
-  protect_files(options)
-  io.save_or_print(options.out?.path(), fill)
-}
-
 fn write_output(options: Options, take pages: List<NamedPage>, given: [Answers]) -> Written {
   proved require are_answers_for(pages, given)
 
@@ -326,8 +233,10 @@ fn main() -> u8 {
 
   // A wrong --out is refused before the slow work. deliver checks again, and reports a failure to
   // look.
-  protect_files(options) catch e {
-    if e is Clash(clash) { return give_up(2, clash.message) }
+  if options.out is some(out) {
+    check_out_path(out.path(), options) catch e {
+      if e is Clash(clash) { return give_up(2, clash.message) }
+    }
   }
 
   output = if options.form { "form" } else { "album" }

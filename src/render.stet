@@ -14,6 +14,9 @@ import ./reading {
   one_mark, paragraph_marks, reads_as,
 }
 
+// check_out_path knows an earlier album by this, so if it changes, those can't be replaced.
+pub const album_start: Html = "<!doctype html>"
+
 const style: Html = embed "style.html"
 
 // Passes the album to `add` a page at a time, since years of pictures make it large.
@@ -61,7 +64,7 @@ fn opening(chapters: [Chapter]) -> Html {
 
   prove is_plain(summary.text()) and is_plain(style.text())
   """
-    <!doctype html>
+    {album_start}
     <meta charset="utf-8">
     <meta name="viewport" content="width=device-width, initial-scale=1">
     <title>Scrapbook album</title>
