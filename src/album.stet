@@ -2,7 +2,8 @@
 // page, and each list runs from the top of the page to the bottom.
 import ./grouping { groups_allow, is_grouped, is_grouped_with_only, share_a_group }
 import ./mats { Mats, is_mat_for }
-import ./page { Object, Page, groups_nest, is_photo, no_text_has_a_zero, photos_between }
+import ./numbering { Numbering, photos_in_order, reading_order }
+import ./page { Object, Page, groups_nest, is_photo, no_text_has_a_zero }
 import ./pairing { Home, could_describe, home_of, is_stray }
 import ./visibility { VisiblePhoto, is_hidden, visible_photos }
 
@@ -70,11 +71,13 @@ pub type Chapter {
   pub readonly page: Page,
   pub readonly answers: Answers,
   pub readonly sheet: Sheet,
+  pub readonly numbering: Numbering,
   pub readonly left_out: Set<Int>,  // the photos that are only named in the page's note
 }
   claim groups_nest(@page.objects) and no_text_has_a_zero(@page.objects)
   claim can_follow_all(@page.objects, @answers)
   claim arrange(@page, @answers) returns _ and @sheet == arrange(@page, @answers)
+  claim @numbering.photos == @sheet.entries.map(entry => entry.photo)
   claim every photo in @left_out { is_spare(@sheet, photo) }
 
 pub fn Chapter.new(
@@ -89,7 +92,8 @@ pub fn Chapter.new(
   NamedPage { file_name, page } = take named
   sheet = arrange(page, answers)
   left_out = if skip_hidden { spare_photos(sheet) } else { Set<Int>() }
-  Chapter { file_name, page, answers, sheet, left_out }
+  numbering = Numbering.of(page.objects)
+  Chapter { file_name, page, answers, sheet, numbering, left_out }
 }
 
 pub spec fn leaves_out_as_asked(chapter: Chapter, skip_hidden: Bool) -> Bool {
@@ -450,10 +454,3 @@ fn blank_entries(objects: [Object], visible: [VisiblePhoto]) -> List<Entry> {
   photos_in_order(objects)
     .map(photo => Entry { photo, is_hidden: not seen.has(photo), captions: [] })
 }
-
-// The album and the form both number a page's photos in this order.
-pub fn photos_in_order(objects: [Object]) -> List<Int> {
-  photos_between(objects, 0, objects.size).sorted_by(photo => reading_order(objects[photo]))
-}
-
-fn reading_order(object: Object) -> (Int, Int) { (object.frame.y, object.frame.x) }

@@ -1,10 +1,10 @@
 // Reads a filled-in form, and checks each of its lines against the pages.
 import ./album {
   Answer, Answers, Caption, NamedPage, are_answers_for, can_follow, can_follow_all, captions_of,
-  photos_in_order,
 }
-import ./form { photo_name, quoted }
+import ./form { quoted }
 import ./grouping { photos_grouped_with }
+import ./numbering { Numbering }
 import ./page { is_photo }
 
 const blanks = ascii_set(" \t")
@@ -121,12 +121,12 @@ type Kind = photo | text
 // A page as the form numbers it, with what has been read about it so far.
 type Listing {
   named: read NamedPage,
-  photos: List<Int>,
+  numbering: Numbering,
   captions: List<Caption>,
   seen: Set<(Kind, Int)>,
   answers: Answers,
 }
-  claim every photo in @photos { is_photo(@named.page.objects, photo) }
+  claim every photo in @numbering.photos { is_photo(@named.page.objects, photo) }
   claim every caption in @captions { 0 <= caption.index < @named.page.objects.size }
   claim can_follow_all(@named.page.objects, @answers)
 
@@ -134,7 +134,7 @@ fn Listing.of(named: NamedPage) -> Listing {
   objects = named.page.objects
   Listing {
     named,
-    photos: photos_in_order(objects),
+    numbering: Numbering.of(objects),
     captions: captions_of(objects),
     seen: Set(),
     answers: Map(),
@@ -154,7 +154,7 @@ fn Listing.read_line(edit self, line: Str) {
   @seen.add((item.kind, at))
 
   actual = quoted(match item.kind {
-    :photo => photo_name(@named.page.objects[@photos[at]])
+    :photo => @named.page.photo(@numbering.photos[at]).name
     :text => @captions[at].wording
   })
 
@@ -181,10 +181,8 @@ fn Listing.read_answer(self, text: Int, written: Str) -> Answer {
   }
 
   if photos_grouped_with(@named.page.objects, text) is [only] and answer != :photo(only) {
-    position = @photos.find(only) else panic("each photo has a number")
-    fail Mistake {
-      reason: "the text is grouped with photo {position + 1}, so it has to stay there",
-    }
+    number = @numbering.number_of(only)
+    fail Mistake { reason: "the text is grouped with photo {number}, so it has to stay there" }
   }
 
   answer
@@ -209,13 +207,13 @@ fn Listing.read_photos(self, written: Str) -> List<Int> {
     }
   }
 
-  positions.map(position => @photos[position])
+  positions.map(position => @numbering.photos[position])
 }
 
 // Returns where the photo or the text with this number is in its list.
 fn Listing.position_of(self, kind: Kind, digits: Str) -> Int {
   count = match kind {
-    :photo => @photos.size
+    :photo => @numbering.photos.size
     :text => @captions.size
   }
 

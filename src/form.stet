@@ -1,7 +1,7 @@
 // Writes the form, which lists each page's photos and text with room for an answer.
-import ./album { Answer, Answers, NamedPage, captions_of, photos_in_order }
+import ./album { Answer, Answers, NamedPage, captions_of }
 import ./mats { Mats }
-import ./page { Object }
+import ./numbering { Numbering }
 import ./pairing { Home, home_of }
 import ./visibility { visible_photos }
 
@@ -22,10 +22,9 @@ fn Form.add_page(edit self, named: NamedPage, answers: Answers) {
   page = named.page
   @text.add("\npage {quoted(named.file_name)}\n")
 
-  var photo_numbers = Map<Int, Int>()
-  for at, photo in photos_in_order(page.objects) {
-    photo_numbers[photo] = at + 1
-    @text.add("photo {at + 1} {quoted(photo_name(page.objects[photo]))}\n")
+  numbering = Numbering.of(page.objects)
+  for photo in numbering.photos {
+    @text.add("photo {numbering.number_of(photo)} {quoted(page.photo(photo).name)}\n")
   }
 
   visible = visible_photos(page)
@@ -34,19 +33,19 @@ fn Form.add_page(edit self, named: NamedPage, answers: Answers) {
     home = home_of(page, visible, mats, caption.index)
     answer = answers.get(caption.index)
     if home is :one_of(_) and answer is none { @open_questions += 1 }
-    @text.add("# {comment(home, photo_numbers)}\n")
+    @text.add("# {comment(home, numbering)}\n")
     @text.add("text {at + 1} {quoted(caption.wording)} =")
-    if answer is some(given) { @text.add(" {answer_text(given, photo_numbers)}") }
+    if answer is some(given) { @text.add(" {answer_text(given, numbering)}") }
     @text.add("\n")
   }
 }
 
-fn comment(home: Home, photo_numbers: Map<Int, Int>) -> Text {
+fn comment(home: Home, numbering: Numbering) -> Text {
   match home {
-    :grouped_with(photo) => "Grouped with photo {photo_numbers[photo]}"
-    :near(photo) => "With photo {photo_numbers[photo]}"
+    :grouped_with(photo) => "Grouped with photo {numbering.number_of(photo)}"
+    :near(photo) => "With photo {numbering.number_of(photo)}"
     :one_of(photos) => {
-      names = numbers_of(photos, photo_numbers).map(number => "photo {number}")
+      names = numbering.sorted_numbers_of(photos).map(number => "photo {number}")
       last = names.size - 1
       "Question: {names[..last].join(", ")} or {names[last]}?"
     }
@@ -54,22 +53,13 @@ fn comment(home: Home, photo_numbers: Map<Int, Int>) -> Text {
   }
 }
 
-fn answer_text(answer: Answer, photo_numbers: Map<Int, Int>) -> Text {
+fn answer_text(answer: Answer, numbering: Numbering) -> Text {
   match answer {
-    :photo(photo) => "{photo_numbers[photo]}"
-    :several(photos) => numbers_of(photos, photo_numbers).map(number => "{number}").join(" ")
+    :photo(photo) => "{numbering.number_of(photo)}"
+    :several(photos) => numbering.sorted_numbers_of(photos).map(number => "{number}").join(" ")
     :title => "title"
     :no_photo => "none"
   }
-}
-
-fn numbers_of(photos: [Int], photo_numbers: Map<Int, Int>) -> List<Int> {
-  photos.map(photo => photo_numbers[photo]).sorted()
-}
-
-pub fn photo_name(object: Object) -> Str {
-  :photo(photo) = object.content else panic("it's a photo")
-  photo.name
 }
 
 pub fn quoted(words: Str) -> Text {

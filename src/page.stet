@@ -20,6 +20,11 @@ pub fn Page.trimmed_frame(self, index: Int) -> Patch? {
   @objects[index].frame.patch().shared_with(paper.patch())
 }
 
+pub fn Page.photo(self, index: Int) -> read Photo {
+  :photo(photo) = @objects[index].content else panic("that object isn't a photo")
+  photo
+}
+
 // How many of the following objects this one holds. That's none unless it's a group.
 pub fn Object.members(self) -> Int {
   // The claims about groups count members this way too, so a slip here would change what they say.

@@ -2,17 +2,18 @@
 // will find in it, and `joined` adds those up.
 import codec
 import markup
-import ./album { Caption, Chapter, Entry, Question, SharedCaption, Sheet }
+import ./album { Caption, Chapter, Entry, Question, SharedCaption }
 import ./contents {
-  album_marks, chapter_marks, entry_marks, figure_marks, label_words, left_out_marks,
-  left_out_words, other_text_marks, question_marks, shared_marks, title_mark, title_marks,
-  wording_mark, wording_marks,
+  album_marks, chapter_marks, entry_marks, figure_marks, label_words, left_out_words, mention_words,
+  other_text_marks, question_marks, shared_marks, title_mark, title_marks, wording_mark,
+  wording_marks,
 }
 import ./page { Object, Photo }
 import ./reading {
-  box_marks, heading_marks, is_plain, is_whole, marks, marks_join, marks_of_list, note_marks,
+  Mark, box_marks, heading_marks, is_plain, is_whole, marks, marks_join, marks_of_list, note_marks,
   one_mark, paragraph_marks, reads_as,
 }
+import ./numbering { Numbering }
 
 // check_out_path knows an earlier album by this, so if it changes, those can't be replaced.
 pub const album_start: Html = "<!doctype html>"
@@ -83,21 +84,57 @@ fn joined(parts: [Html]) -> Html {
   html
 }
 
+data NumberedPhoto { number: Int, photo: read Photo, entry: read Entry }
+
+// Each list is in order of number.
+data Selection { kept: List<NumberedPhoto>, left_out: List<NumberedPhoto> }
+
+// Sorts a chapter's photos into those that get a figure, and those that its note names.
+fn select_photos(chapter: Chapter) -> Selection {
+  claim grid_marks(result.kept)
+    == range_list(0, chapter.sheet.entries.size).flat_map(at => entry_marks(chapter, at))
+  claim mentions(result.left_out) == left_out_words(chapter, chapter.sheet.entries.size)
+
+  var kept = List<NumberedPhoto>(), left_out = List<NumberedPhoto>()
+  for done, entry in chapter.sheet.entries {
+    invariant grid_marks(kept) == range_list(0, done).flat_map(at => entry_marks(chapter, at))
+    invariant mentions(left_out) == left_out_words(chapter, done)
+
+    number = chapter.numbering.number_of(entry.photo)
+    numbered = NumberedPhoto { number, photo: chapter.page.photo(entry.photo), entry }
+    if chapter.left_out.has(entry.photo) { left_out.push(numbered) } else { kept.push(numbered) }
+  }
+
+  Selection { kept, left_out }
+}
+
+spec fn grid_marks(photos: [NumberedPhoto]) -> [Mark] {
+  photos.flat_map(item => figure_marks(item.number, item.photo, item.entry))
+}
+
+spec fn mentions(photos: [NumberedPhoto]) -> [u8] {
+  last = photos.last() else return []
+  earlier = mentions(photos[..photos.size - 1])
+  separator = if earlier.is_empty() { "" } else { ", " }
+  earlier + separator.bytes + mention_words(last.number, last.photo)
+}
+
 fn section(page_number: Int, chapter: Chapter) -> Html {
   claim reads_as(result, chapter_marks(chapter))
 
-  var photo_numbers = Map<Int, Int>()
-  for at, entry in chapter.sheet.entries { photo_numbers[entry.photo] = at + 1 }
+  photos = select_photos(chapter)
+  end: Html = "</section>\n"
+  prove reads_as(end, [])
   joined([
     heading(page_number, chapter.file_name),
     titles(chapter.sheet.titles),
-    photo_grid(page_number, chapter),
-    shared_captions(page_number, chapter.sheet.shared_captions, photo_numbers),
-    questions(page_number, chapter.sheet, photo_numbers),
+    photo_grid(page_number, photos.kept),
+    shared_captions(page_number, chapter.sheet.shared_captions, chapter.numbering),
+    questions(page_number, chapter.sheet.questions, chapter.numbering),
     other_text(chapter.sheet.other_text),
     stickers(chapter.page.objects),
-    left_out_note(chapter),
-    "</section>\n",
+    left_out_note(photos.left_out),
+    end,
   ])
 }
 
@@ -125,39 +162,23 @@ fn page_title(caption: Caption) -> Html {
   "<h3 class='wording' dir='auto'>{caption.wording}</h3>\n"
 }
 
-fn photo_grid(page_number: Int, chapter: Chapter) -> Html {
-  claim reads_as(
-    result,
-    range_list(0, chapter.sheet.entries.size).flat_map(at => entry_marks(chapter, at)),
-  )
+fn photo_grid(page_number: Int, photos: [NumberedPhoto]) -> Html {
+  claim reads_as(result, grid_marks(photos))
 
-  joined(["<div class=\"photos\">\n", figures(page_number, chapter), "</div>\n"])
+  joined(["<div class=\"photos\">\n", figures(page_number, photos), "</div>\n"])
 }
 
-fn figures(page_number: Int, chapter: Chapter) -> Html {
-  claim reads_as(
-    result,
-    range_list(0, chapter.sheet.entries.size).flat_map(at => entry_marks(chapter, at)),
-  )
+fn figures(page_number: Int, photos: [NumberedPhoto]) -> Html {
+  claim reads_as(result, grid_marks(photos))
 
-  entries = chapter.sheet.entries
-  parts = List<Html>.filled_by(entries.size, at => {
-    if chapter.left_out.has(entries[at].photo) { return "" }
-    figure(page_number, at + 1, photo_of(chapter, entries[at]), entries[at])
-  })
-
+  parts = photos.map(item => figure(page_number, item.number, item.photo, item.entry))
   proof flat_map_same(
     parts,
     part => marks(part.text()),
-    range_list(0, entries.size),
-    at => entry_marks(chapter, at),
+    photos,
+    item => figure_marks(item.number, item.photo, item.entry),
   )
   joined(parts)
-}
-
-fn photo_of(chapter: Chapter, entry: Entry) -> read Photo {
-  :photo(photo) = chapter.page.objects[entry.photo].content else panic("an entry is of a photo")
-  photo
 }
 
 fn figure(page_number: Int, number: Int, photo: Photo, entry: Entry) -> Html {
@@ -199,14 +220,9 @@ fn picture(photo: Photo) -> Html {
 
 // Returns the number and the name of each photo whose figure has a note in place of its picture.
 pub fn unshown_photos(chapter: Chapter) -> List<(Int, Text)> {
-  var found = List<(Int, Text)>()
-  for at, entry in chapter.sheet.entries {
-    if chapter.left_out.has(entry.photo) { continue }
-    photo = photo_of(chapter, entry)
-    if picture_format(photo.picture) is none { found.push((at + 1, photo.name)) }
-  }
-
-  found
+  select_photos(chapter).kept
+    .filter(item => picture_format(item.photo.picture) is none)
+    .map(item => (item.number, item.photo.name))
 }
 
 type PictureFormat = jpeg | png | gif | bmp
@@ -221,18 +237,21 @@ fn picture_format(bytes: [u8]) -> PictureFormat? {
   }
 }
 
-fn shared_captions(page_number: Int, items: [SharedCaption], photo_numbers: Map<Int, Int>) -> Html {
+fn shared_captions(page_number: Int, items: [SharedCaption], numbering: Numbering) -> Html {
   claim reads_as(result, items.flat_map(item => shared_marks(item)))
 
-  parts = items.map(item => shared_caption(page_number, item, photo_numbers))
+  parts = items.map(item => {
+    shared_caption(page_number, item, numbering.sorted_numbers_of(item.photos))
+  })
+
   proof flat_map_same(parts, part => marks(part.text()), items, item => shared_marks(item))
   joined(parts)
 }
 
-fn shared_caption(page_number: Int, item: SharedCaption, photo_numbers: Map<Int, Int>) -> Html {
+fn shared_caption(page_number: Int, item: SharedCaption, photo_numbers: [Int]) -> Html {
   claim reads_as(result, shared_marks(item))
 
-  links = photo_links(page_number, item.photos, photo_numbers, "and")
+  links = photo_links(page_number, photo_numbers, "and")
   note: Html = "<p class='note'>About {links}:</p>\n"
   prove is_plain(note.text())
   start: Html = "<div class=\"shared\">\n"
@@ -240,26 +259,21 @@ fn shared_caption(page_number: Int, item: SharedCaption, photo_numbers: Map<Int,
   joined([start, note, wording(item.caption), "</div>\n"])
 }
 
-fn questions(page_number: Int, sheet: Sheet, photo_numbers: Map<Int, Int>) -> Html {
-  claim reads_as(result, sheet.questions.flat_map(question => question_marks(question)))
+fn questions(page_number: Int, items: [Question], numbering: Numbering) -> Html {
+  claim reads_as(result, items.flat_map(item => question_marks(item)))
 
-  parts = List.filled_by(
-    sheet.questions.size,
-    at => ask(page_number, at + 1, sheet.questions[at], photo_numbers),
-  )
-  proof flat_map_same(
-    parts,
-    part => marks(part.text()),
-    sheet.questions,
-    question => question_marks(question),
-  )
+  parts = List.filled_by(items.size, at => {
+    ask(page_number, at + 1, items[at], numbering.sorted_numbers_of(items[at].photos))
+  })
+
+  proof flat_map_same(parts, part => marks(part.text()), items, item => question_marks(item))
   joined(parts)
 }
 
-fn ask(page_number: Int, number: Int, question: Question, photo_numbers: Map<Int, Int>) -> Html {
+fn ask(page_number: Int, number: Int, question: Question, photo_numbers: [Int]) -> Html {
   claim reads_as(result, question_marks(question))
 
-  choices = photo_links(page_number, question.photos, photo_numbers, "or")
+  choices = photo_links(page_number, photo_numbers, "or")
   asking: Html = "<p><b>Question {number}.</b> Does this describe {choices}?</p>\n"
   prove is_plain(asking.text())
   start: Html = "<div class=\"question\">\n"
@@ -267,18 +281,12 @@ fn ask(page_number: Int, number: Int, question: Question, photo_numbers: Map<Int
   joined([start, asking, wording(question.caption), "</div>\n"])
 }
 
-fn photo_links(
-  page_number: Int,
-  photos: [Int],
-  photo_numbers: Map<Int, Int>,
-  conjunction: Str,
-) -> Html {
+fn photo_links(page_number: Int, numbers: [Int], conjunction: Str) -> Html {
   claim is_plain(result.text())
 
-  numbers = photos.map(photo => photo_numbers.get(photo) else panic("each photo has a number"))
   before_last = " {conjunction} "
   var links: Html = ""
-  for at, photo in numbers.sorted() {
+  for at, photo in numbers {
     invariant is_plain(links.text())
 
     separator = if at == 0 { "" } else if at == numbers.size - 1 { before_last[..] } else { ", " }
@@ -322,16 +330,16 @@ fn stickers(objects: [Object]) -> Html {
   "<p class='note'>Stickers: {names.join(", ")}</p>\n"
 }
 
-fn left_out_note(chapter: Chapter) -> Html {
-  claim reads_as(result, left_out_marks(chapter))
+fn left_out_note(photos: [NumberedPhoto]) -> Html {
+  spec words = mentions(photos)
+  claim reads_as(result, if words.is_empty() { [] } else { [:left_out(words)] })
 
   var names: Html = ""
-  for at, entry in chapter.sheet.entries {
-    invariant names.text().bytes == left_out_words(chapter, at) and not names.text().has('<')
+  for at, item in photos {
+    invariant names.text().bytes == mentions(photos[..at]) and not names.text().has('<')
 
-    if not chapter.left_out.has(entry.photo) { continue }
     if not names.text().is_empty() { names.add(", ") }
-    names.add("photo {at + 1} ({photo_of(chapter, entry).name})")
+    names.add("photo {item.number} ({item.photo.name})")
   }
 
   if names.text().is_empty() { return "" }
