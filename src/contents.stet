@@ -1,7 +1,8 @@
 // What a reader has to find in the album's HTML. render.stet is proved to write just this.
-import ./album { Caption, Chapter, Entry, Question, SharedCaption, Sheet, appearances, is_on_page }
+import ./chapter { Chapter }
 import ./page { Object, Page, Photo, is_photo }
 import ./reading { Mark }
+import ./sheet { Caption, Entry, Question, SharedCaption, Sheet, appearances, is_on_page }
 
 part proofs/contents
 

@@ -1,8 +1,10 @@
 // Writes the form, which lists each page's photos and text with room for an answer.
-import ./album { Answer, Answers, NamedPage, captions_of }
+import ./answer { Answer, Answers }
 import ./mats { Mats }
 import ./numbering { Numbering }
+import ./page { NamedPage }
 import ./pairing { Home, home_of }
+import ./sheet { captions_of }
 import ./visibility { visible_photos }
 
 const instructions = "# After each = put photo numbers, title or none, or leave it empty.\n"

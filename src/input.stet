@@ -99,7 +99,7 @@ fn read_answers(file: cli.File?, pages: [NamedPage]) -> List<Answers>? {
   claim if result is some(found) { are_answers_for(pages, found) }
   claim if result is some(found) and file is some(named) {
     any io.read(from, _) returned contents {
-      from == named.path() and any answers.parse(given, _) returned parsed {
+      from == named.path() and any answers_file.parse(given, _) returned parsed {
         given == contents and identical(parsed, found)
       }
     }
@@ -110,7 +110,7 @@ fn read_answers(file: cli.File?, pages: [NamedPage]) -> List<Answers>? {
   }
 
   named = file else return List.filled(pages.size, Answers())
-  answers.parse(io.read(named.path()), pages) catch e {
+  answers_file.parse(io.read(named.path()), pages) catch e {
     match e {
       io.Error(error) => complain(error.unquoted())
       BadAnswers(bad) => for line in bad.lines {

@@ -5,14 +5,15 @@
 // written.
 import cli
 import io
-import ./album { Answers, NamedPage, are_answers_for, leaves_out_as_asked }
-import ./answers { BadAnswers }
+import ./answer { Answers, are_answers_for }
+import ./answers_file { BadAnswers }
+import ./chapter { chapters_of, leaves_out_as_asked }
 import ./cross_check { Disagreement }
 import ./form { Form }
 import ./loader { Damage }
 import ./messages { Written, complain, give_up }
 import ./old_program { OldProgram }
-import ./page { Page }
+import ./page { NamedPage, Page }
 import ./render
 
 part input, output
@@ -100,7 +101,7 @@ fn write_output(options: Options, take pages: List<NamedPage>, given: [Answers])
     return :form(form)
   }
 
-  chapters = album.chapters_of(pages, given, options.skip_hidden)
+  chapters = chapters_of(pages, given, options.skip_hidden)
   deliver(options, add => render.write_album(chapters, add))
   :album(chapters, options.skip_hidden)
 }

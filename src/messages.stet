@@ -1,7 +1,8 @@
 // What the command says on standard error.
 import system
-import ./album { Chapter, NamedPage }
+import ./chapter { Chapter }
 import ./form { Form }
+import ./page { NamedPage }
 import ./render
 
 pub const command_name = "caption-rescue"

@@ -19,10 +19,10 @@ table Clash     | message: Str {
 // and only the first is reported, so the order of the checks picks the message.
 fn check_out_path(path: Path, options: Options) {
   // Nothing is saved over the answers that are being read.
-  claim if succeeds and options.answers is some(answers_file) {
+  claim if succeeds and options.answers is some(being_read) {
     last io.is_same_file(first, second) returned false
       and first == path
-      and second == answers_file.path()
+      and second == being_read.path()
   }
 
   // A form replaces no regular file.

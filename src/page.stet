@@ -76,3 +76,20 @@ pub fn photos_between(objects: [Object], start: Int, end: Int) -> List<Int> {
 
   photos
 }
+
+// A page that has been loaded, with the name that its heading shows.
+pub type NamedPage { pub readonly file_name: Text, pub readonly page: Page }
+  claim groups_nest(@page.objects) and no_text_has_a_zero(@page.objects)
+
+pub fn NamedPage.new(take file_name: Text, take page: Page) -> NamedPage {
+  proved require groups_nest(page.objects), no_text_has_a_zero(page.objects)
+  claim result.page == page
+
+  NamedPage { file_name, page }
+}
+
+// Hands over the page without copying its pictures.
+pub fn NamedPage.into_parts(take self) -> (Text, Page) {
+  NamedPage { file_name, page } = take self
+  (file_name, page)
+}

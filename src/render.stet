@@ -2,18 +2,19 @@
 // will find in it, and `joined` adds those up.
 import codec
 import markup
-import ./album { Caption, Chapter, Entry, Question, SharedCaption }
+import ./chapter { Chapter }
 import ./contents {
   album_marks, chapter_marks, entry_marks, figure_marks, label_words, left_out_words, mention_words,
   other_text_marks, question_marks, shared_marks, title_mark, title_marks, wording_mark,
   wording_marks,
 }
+import ./numbering { Numbering }
 import ./page { Object, Photo }
 import ./reading {
   Mark, box_marks, heading_marks, is_plain, is_whole, marks, marks_join, marks_of_list, note_marks,
   one_mark, paragraph_marks, reads_as,
 }
-import ./numbering { Numbering }
+import ./sheet { Caption, Entry, Question, SharedCaption }
 
 // check_out_path knows an earlier album by this, so if it changes, those can't be replaced.
 pub const album_start: Html = "<!doctype html>"

@@ -1,6 +1,7 @@
 import html
-import ./album { Answer, Answers, NamedPage }
-import ./page { Page }
+import ./answer { Answer, Answers }
+import ./page { NamedPage, Page }
+import ./sheet { arrange }
 import ./test_pages { Sketch, at, group, harbor_page, page_of, photo, sketched_page, sticker, text }
 
 fn album_of(pages: [Page]) -> Text {
@@ -34,7 +35,7 @@ fn wordings(source: Str) -> List<(Text, List<Text>)> {
 
 test "each text is written once, where its sheet puts it" (sketches: List<Sketch>) {
   page = sketched_page(sketches)
-  sheet = album.arrange(page)
+  sheet = arrange(page)
   var expected = List<(Text, List<Text>)>(), links = Map<Int, Text>()
   for position, entry in sheet.entries {
     link = "#page-2-photo-{position + 1}"

@@ -28,6 +28,11 @@ pub fn group(members: u16, frame: Rect = corner, layer: Coordinate = 0) -> Objec
 
 pub fn page_of(objects: [Object]) -> Page { Page { width: 300, height: 200, objects } }
 
+// Two photos, and a place for text that is just as near to each.
+pub const pier = photo("pier", at(10, 10, 60, 40))
+pub const beach = photo("beach", at(10, 70, 60, 40))
+pub const between = at(10, 55, 60, 10)
+
 // Has every kind of object, a group inside a group, and an object after both have ended.
 pub fn varied_page() -> Page {
   page_of([

@@ -1,11 +1,10 @@
 // Reads a filled-in form, and checks each of its lines against the pages.
-import ./album {
-  Answer, Answers, Caption, NamedPage, are_answers_for, can_follow, can_follow_all, captions_of,
-}
+import ./answer { Answer, Answers, are_answers_for, can_follow, can_follow_all }
 import ./form { quoted }
 import ./grouping { photos_grouped_with }
 import ./numbering { Numbering }
-import ./page { is_photo }
+import ./page { NamedPage, is_photo }
+import ./sheet { Caption, captions_of }
 
 const blanks = ascii_set(" \t")
 const separators = ascii_set(" ,")

@@ -1,5 +1,5 @@
 import html
-import ./album { Chapter }
+import ./chapter { Chapter }
 import ./form { Form }
 import ./render
 import ./test_pages {
