@@ -35,6 +35,57 @@ pub spec fn appearances(sheet: Sheet, caption: Caption) -> Int {
     + sheet.other_text.count(other => other == caption)
 }
 
+// Every piece of text appears exactly once, with its wording unchanged, and none is made up. Here
+// and below, `unplaced` has the text that's still to be put on the sheet.
+spec fn has_each_text_once(objects: [Object], sheet: Sheet, unplaced: [Caption]) -> Bool {
+  every caption: Caption {
+    appearances(sheet, caption) + unplaced.count(other => other == caption)
+      == Int(is_on_page(objects, caption))
+  }
+}
+
+// A caption grouped with a single photo stays with that photo, whatever the answers are.
+spec fn keeps_pairs_together(objects: [Object], sheet: Sheet, unplaced: [Caption]) -> Bool {
+  every caption: Caption, photo: Int {
+    if is_on_page(objects, caption) and is_grouped_with_only(objects, caption.index, photo) {
+      unplaced.has(caption)
+        or sheet.entries.any(entry => entry.photo == photo and entry.captions.has(caption))
+    }
+  }
+}
+
+// Stray text is listed by itself, unless it's answered or grouped with a photo.
+spec fn sets_strays_apart(page: Page, answers: Answers, sheet: Sheet, unplaced: [Caption]) -> Bool {
+  every caption: Caption {
+    if is_on_page(page.objects, caption) and is_stray(page, caption.index) {
+      unplaced.has(caption)
+        or answers.has(caption.index)
+        or is_grouped(page.objects, caption.index)
+        or sheet.other_text.has(caption)
+    }
+  }
+}
+
+// A completely hidden photo has no unanswered caption but those that are grouped with it alone.
+spec fn lets_no_hidden_photo_win(page: Page, answers: Answers, sheet: Sheet) -> Bool {
+  every entry in sheet.entries {
+    if is_hidden(page, entry.photo) {
+      every caption in entry.captions {
+        answers.has(caption.index) or is_grouped_with_only(page.objects, caption.index, entry.photo)
+      }
+    }
+  }
+}
+
+// Nor is it offered in a question, unless it's in the caption's group.
+spec fn offers_no_hidden_photo(page: Page, sheet: Sheet) -> Bool {
+  every question in sheet.questions {
+    every photo in question.photos {
+      not is_hidden(page, photo) or share_a_group(page.objects, question.caption.index, photo)
+    }
+  }
+}
+
 // Each text that has an answer is where that says. No other is a title, or shared by several
 // photos.
 spec fn follows_answers(answers: Answers, sheet: Sheet) -> Bool {
@@ -121,44 +172,11 @@ spec fn lists_each_photo(page: Page, entries: [Entry]) -> Bool {
 pub fn arrange(page: Page, answers: Answers = Map()) -> Sheet {
   proved require groups_nest(page.objects), can_follow_all(page.objects, answers)
 
-  // Every piece of text appears exactly once, with its wording unchanged, and none is made up.
-  claim every caption: Caption {
-    appearances(result, caption) == Int(is_on_page(page.objects, caption))
-  }
-
-  // A caption grouped with a single photo stays with that photo, whatever the answers are.
-  claim every caption: Caption, photo: Int {
-    if is_on_page(page.objects, caption)
-        and is_grouped_with_only(page.objects, caption.index, photo) {
-      result.entries.any(entry => entry.photo == photo and entry.captions.has(caption))
-    }
-  }
-
-  // A completely hidden photo has no unanswered caption but those that are grouped with it alone.
-  claim every entry in result.entries {
-    if is_hidden(page, entry.photo) {
-      every caption in entry.captions {
-        answers.has(caption.index) or is_grouped_with_only(page.objects, caption.index, entry.photo)
-      }
-    }
-  }
-
-  // Nor is it offered in a question, unless it's in the caption's group.
-  claim every question in result.questions {
-    every photo in question.photos {
-      not is_hidden(page, photo) or share_a_group(page.objects, question.caption.index, photo)
-    }
-  }
-
-  // Stray text is listed by itself, unless it's answered or grouped with a photo.
-  claim every caption: Caption {
-    if is_on_page(page.objects, caption) and is_stray(page, caption.index) {
-      answers.has(caption.index)
-        or is_grouped(page.objects, caption.index)
-        or result.other_text.has(caption)
-    }
-  }
-
+  claim has_each_text_once(page.objects, result, unplaced: [])
+  claim keeps_pairs_together(page.objects, result, unplaced: [])
+  claim sets_strays_apart(page, answers, result, unplaced: [])
+  claim lets_no_hidden_photo_win(page, answers, result)
+  claim offers_no_hidden_photo(page, result)
   claim follows_answers(answers, result)
   claim guesses_nothing(page, visible_photos(page), answers, result)
   claim keeps_groups_together(page.objects, answers, result)
@@ -173,41 +191,11 @@ pub fn arrange(page: Page, answers: Answers = Map()) -> Sheet {
   captions = captions_of(page.objects)
   var sheet = Sheet { entries: blank_entries(page.objects, visible), questions: [], other_text: [] }
   for at, next in captions {
-    invariant every caption: Caption {
-      appearances(sheet, caption) == captions[..at].count(other => other == caption)
-    }
-
-    invariant every caption in captions[..at] {
-      every photo: Int {
-        if is_grouped_with_only(page.objects, caption.index, photo) {
-          sheet.entries.any(entry => entry.photo == photo and entry.captions.has(caption))
-        }
-      }
-    }
-
-    invariant every entry in sheet.entries {
-      if is_hidden(page, entry.photo) {
-        every caption in entry.captions {
-          answers.has(caption.index)
-            or is_grouped_with_only(page.objects, caption.index, entry.photo)
-        }
-      }
-    }
-
-    invariant every question in sheet.questions {
-      every photo in question.photos {
-        not is_hidden(page, photo) or share_a_group(page.objects, question.caption.index, photo)
-      }
-    }
-
-    invariant every caption in captions[..at] {
-      if is_stray(page, caption.index) {
-        answers.has(caption.index)
-          or is_grouped(page.objects, caption.index)
-          or sheet.other_text.has(caption)
-      }
-    }
-
+    invariant has_each_text_once(page.objects, sheet, unplaced: captions[at..])
+    invariant keeps_pairs_together(page.objects, sheet, unplaced: captions[at..])
+    invariant sets_strays_apart(page, answers, sheet, unplaced: captions[at..])
+    invariant lets_no_hidden_photo_win(page, answers, sheet)
+    invariant offers_no_hidden_photo(page, sheet)
     invariant follows_answers(answers, sheet)
     invariant guesses_nothing(page, visible, answers, sheet)
     invariant keeps_groups_together(page.objects, answers, sheet)
@@ -215,10 +203,12 @@ pub fn arrange(page: Page, answers: Answers = Map()) -> Sheet {
     invariant lists_each_photo(page, sheet.entries)
     invariant sheet.entries.map(entry => entry.photo) == photos_in_order(page.objects)
 
-    match answers.get(next.index) {
-      some(answer) => sheet.follow(next, answer)
-      none => sheet.place(next, home_of(page, visible, mats, next.index))
+    place = match answers.get(next.index) {
+      some(answer) => Place.of_answer(answer)
+      none => Place.of_home(home_of(page, visible, mats, next.index))
     }
+
+    sheet.add(next, place)
 
     // Both ways leave a caption with the single photo that it's grouped with.
     prove every photo: Int {
@@ -237,32 +227,44 @@ spec fn loses_no_caption(earlier: [Entry], later: [Entry]) -> Bool {
   }
 }
 
-fn Sheet.place(edit self, caption: Caption, take home: Home) {
-  claim every other: Caption {
-    appearances(self, other) == appearances(old self, other) + Int(other == caption)
-  }
+// Where on a sheet a text can go.
+type Place =
+  | title
+  | under(photo: Int)
+  | shared_by(photos: List<Int>)
+  | question(photos: List<Int>)
+  | by_itself
 
-  claim loses_no_caption(old @entries, @entries)
-
-  match home {
-    :grouped_with(photo) | :near(photo) => @add_to_photo(caption, photo)
-    :one_of(photos) => @questions.push(Question { caption, photos })
-    :no_photo => @other_text.push(caption)
+fn Place.of_answer(answer: Answer) -> Place {
+  match answer {
+    :photo(photo) => :under(photo)
+    :several(photos) => :shared_by(photos)
+    :title => :title
+    :no_photo => :by_itself
   }
 }
 
-fn Sheet.follow(edit self, caption: Caption, answer: Answer) {
+fn Place.of_home(take home: Home) -> Place {
+  match home {
+    :grouped_with(photo) | :near(photo) => :under(photo)
+    :one_of(photos) => :question(photos)
+    :no_photo => :by_itself
+  }
+}
+
+fn Sheet.add(edit self, caption: Caption, take place: Place) {
   claim every other: Caption {
     appearances(self, other) == appearances(old self, other) + Int(other == caption)
   }
 
   claim loses_no_caption(old @entries, @entries)
 
-  match answer {
-    :photo(photo) => @add_to_photo(caption, photo)
-    :several(photos) => @shared_captions.push(SharedCaption { caption, photos })
+  match place {
     :title => @titles.push(caption)
-    :no_photo => @other_text.push(caption)
+    :under(photo) => @add_to_photo(caption, photo)
+    :shared_by(photos) => @shared_captions.push(SharedCaption { caption, photos })
+    :question(photos) => @questions.push(Question { caption, photos })
+    :by_itself => @other_text.push(caption)
   }
 }
 
