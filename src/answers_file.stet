@@ -1,6 +1,6 @@
 // Reads a filled-in form, and checks each of its lines against the pages.
 import ./answer { Answer, Answers, are_answers_for, can_follow, can_follow_all }
-import ./form { quoted }
+import ./form_wording { quoted }
 import ./grouping { photos_grouped_with }
 import ./numbering { Numbering }
 import ./page { NamedPage, is_photo }
@@ -54,7 +54,7 @@ fn decoded(line: [u8]) -> Str {
 
 // Fails if the comment would hide an answer.
 fn check_comment(line: [u8]) {
-  if after_form_comment(line) is some(more) and not more.is_empty() {
+  if form_wording.after_comment(line) is some(more) and not more.is_empty() {
     fail Mistake {
       reason: "it has more after the form's comment, but answers go after the = on the text's own line",
     }
@@ -66,29 +66,6 @@ fn check_comment(line: [u8]) {
   }
 }
 
-// If the line begins with a comment that the form writes above a text, this returns the rest.
-fn after_form_comment(line: [u8]) -> [u8]? {
-  if line.strip_prefix("# With ") is some(rest) { return after_photo(rest) }
-  if line.strip_prefix("# Grouped with ") is some(rest) { return after_photo(rest) }
-  if line.strip_prefix("# Question: ") is some(rest) { return after_choices(rest) }
-  line.strip_prefix("# By itself")
-}
-
-// Skips a list such as "photo 1, photo 2 or photo 3?".
-fn after_choices(words: [u8]) -> [u8]? {
-  var rest = try after_photo(words)
-  while rest.strip_prefix(", ") is some(next) { rest = try after_photo(next) }
-  rest = try after_photo(try rest.strip_prefix(" or "))
-  rest.strip_prefix("?")
-}
-
-// Skips a name such as "photo 12".
-fn after_photo(words: [u8]) -> [u8]? {
-  rest = try words.strip_prefix("photo ")
-  end = rest.find_where(byte => not byte.is_digit()) else rest.size
-  if end == 0 { none } else { rest[end..] }
-}
-
 type CurrentPage = before_any_page | unknown_page | page(position: Int)
 
 // Follows the page lines. A name can have several positions, since a heading escapes odd bytes.
@@ -97,7 +74,7 @@ type Contents { positions: Map<Text, List<Int>>, seen: Set<Int>, current: Curren
 fn Contents.of(pages: [NamedPage]) -> Contents {
   var positions = Map<Text, List<Int>>()
   for at, named in pages {
-    positions.get_or_insert("page {quoted(named.file_name)}", []).push(at)
+    positions.get_or_insert(form_wording.page_line(named.file_name), []).push(at)
   }
 
   Contents { positions, seen: Set(), current: :before_any_page }
@@ -171,8 +148,8 @@ fn Listing.read_answer(self, text: Int, written: Str) -> Answer {
   claim if succeeds { can_follow(@named.page.objects, text, result) }
 
   answer: Answer = match written {
-    "title" => :title
-    "none" => :no_photo
+    form_wording.title_answer => :title
+    form_wording.no_photo_answer => :no_photo
     else => {
       photos = @read_photos(written)
       if photos is [only] { :photo(only) } else { :several(photos) }

@@ -1,13 +1,12 @@
 // Writes the form, which lists each page's photos and text with room for an answer.
 import ./answer { Answer, Answers }
+import ./form_wording { comment, instructions, no_photo_answer, page_line, quoted, title_answer }
 import ./mats { Mats }
 import ./numbering { Numbering }
 import ./page { NamedPage }
-import ./pairing { Home, home_of }
+import ./pairing { home_of }
 import ./sheet { captions_of }
 import ./visibility { visible_photos }
-
-const instructions = "# After each = put photo numbers, title or none, or leave it empty.\n"
 
 pub type Form { pub readonly text: Text, pub readonly open_questions: Int }
 
@@ -22,7 +21,7 @@ pub fn Form.of(pages: [NamedPage], answers: [Answers]) -> Form {
 
 fn Form.add_page(edit self, named: NamedPage, answers: Answers) {
   page = named.page
-  @text.add("\npage {quoted(named.file_name)}\n")
+  @text.add("\n{page_line(named.file_name)}\n")
 
   numbering = Numbering.of(page.objects)
   for photo in numbering.photos {
@@ -35,23 +34,10 @@ fn Form.add_page(edit self, named: NamedPage, answers: Answers) {
     home = home_of(page, visible, mats, caption.index)
     answer = answers.get(caption.index)
     if home is :one_of(_) and answer is none { @open_questions += 1 }
-    @text.add("# {comment(home, numbering)}\n")
+    @text.add("{comment(home, numbering)}\n")
     @text.add("text {at + 1} {quoted(caption.wording)} =")
     if answer is some(given) { @text.add(" {answer_text(given, numbering)}") }
     @text.add("\n")
-  }
-}
-
-fn comment(home: Home, numbering: Numbering) -> Text {
-  match home {
-    :grouped_with(photo) => "Grouped with photo {numbering.number_of(photo)}"
-    :near(photo) => "With photo {numbering.number_of(photo)}"
-    :one_of(photos) => {
-      names = numbering.sorted_numbers_of(photos).map(number => "photo {number}")
-      last = names.size - 1
-      "Question: {names[..last].join(", ")} or {names[last]}?"
-    }
-    :no_photo => "By itself"
   }
 }
 
@@ -59,23 +45,7 @@ fn answer_text(answer: Answer, numbering: Numbering) -> Text {
   match answer {
     :photo(photo) => "{numbering.number_of(photo)}"
     :several(photos) => numbering.sorted_numbers_of(photos).map(number => "{number}").join(" ")
-    :title => "title"
-    :no_photo => "none"
+    :title => title_answer
+    :no_photo => no_photo_answer
   }
-}
-
-pub fn quoted(words: Str) -> Text {
-  var text = "\""
-  for character in words.chars {
-    match character {
-      '\\' => text.add(`\\`)
-      '"' => text.add(`\"`)
-      '\n' => text.add(`\n`)
-      '\r' => text.add(`\r`)
-      '\t' => text.add(`\t`)
-      else => text.push_char(character)
-    }
-  }
-
-  text + "\""
 }
