@@ -6,7 +6,8 @@ import ./numbering { Numbering }
 import ./page { NamedPage, is_photo }
 import ./sheet { Caption, captions_of }
 
-const blanks = ascii_set(" \t")
+// What may surround a line or an answer, and what may come between two numbers.
+const padding = ascii_set(" \t")
 const separators = ascii_set(" ,")
 
 pub data BadLine { number: Int, reason: Text }
@@ -20,21 +21,9 @@ pub fn parse(file: [u8], pages: [NamedPage]) -> List<Answers> {
   claim if succeeds { are_answers_for(pages, result) }
 
   var listings = pages.map(named => Listing.of(named))
-  var contents = Contents.of(pages), bad = List<BadLine>()
+  var tracker = PageTracker.of(pages), bad = List<BadLine>()
   for at, line in lines_of(file) {
-    {
-      if line.starts_with("#") {
-        check_comment(line)
-      } else if line.cut(' ').0 == "page" {
-        contents.turn_to(line)
-      } else if not line.is_empty() {
-        match contents.current {
-          :before_any_page => fail Mistake { reason: "it comes before any page" }
-          :unknown_page => {}
-          :page(position) => listings[position].read_line(decoded(line))
-        }
-      }
-    } catch mistake {
+    read_line(line, edit tracker, edit listings) catch mistake {
       bad.push(BadLine { number: at + 1, reason: mistake.reason })
     }
   }
@@ -45,7 +34,21 @@ pub fn parse(file: [u8], pages: [NamedPage]) -> List<Answers> {
 
 fn lines_of(file: [u8]) -> List<[u8]> {
   (file.strip_prefix("\u{feff}") else file).split('\n')
-    .map(line => (line.strip_suffix("\r") else line).trim_chars(blanks))
+    .map(line => (line.strip_suffix("\r") else line).trim_chars(padding))
+}
+
+fn read_line(line: [u8], edit tracker: PageTracker, edit listings: List<Listing>) {
+  if line.starts_with("#") {
+    check_comment(line)
+  } else if form_wording.begins_as_page_line(line) {
+    tracker.turn_to(line)
+  } else if not line.is_empty() {
+    match tracker.current {
+      :before_any_page => fail Mistake { reason: "it comes before any page" }
+      :unknown_page => {}
+      :page(position) => listings[position].read_item(decoded(line))
+    }
+  }
 }
 
 fn decoded(line: [u8]) -> Str {
@@ -61,7 +64,7 @@ fn check_comment(line: [u8]) {
   }
 
   // A form that's saved with only carriage returns is one long comment.
-  if line.split('\r').any(part => part.trim_chars(blanks).starts_with("text ")) {
+  if line.split('\r').any(part => part.trim_chars(padding).starts_with("text ")) {
     fail Mistake { reason: "it runs on into a text, after a carriage return with no line feed" }
   }
 }
@@ -69,18 +72,18 @@ fn check_comment(line: [u8]) {
 type CurrentPage = before_any_page | unknown_page | page(position: Int)
 
 // Follows the page lines. A name can have several positions, since a heading escapes odd bytes.
-type Contents { positions: Map<Text, List<Int>>, seen: Set<Int>, current: CurrentPage }
+type PageTracker { positions: Map<Text, List<Int>>, seen: Set<Int>, current: CurrentPage }
 
-fn Contents.of(pages: [NamedPage]) -> Contents {
+fn PageTracker.of(pages: [NamedPage]) -> PageTracker {
   var positions = Map<Text, List<Int>>()
   for at, named in pages {
     positions.get_or_insert(form_wording.page_line(named.file_name), []).push(at)
   }
 
-  Contents { positions, seen: Set(), current: :before_any_page }
+  PageTracker { positions, seen: Set(), current: :before_any_page }
 }
 
-fn Contents.turn_to(edit self, line: [u8]) {
+fn PageTracker.turn_to(edit self, line: [u8]) {
   @current = :unknown_page
   found = @positions.get(decoded(line)) else fail Mistake {
     reason: "it doesn't name a page in this run, in quotes, as its heading does",
@@ -117,7 +120,7 @@ fn Listing.of(named: NamedPage) -> Listing {
   }
 }
 
-fn Listing.read_line(edit self, line: Str) {
+fn Listing.read_item(edit self, line: Str) {
   claim @named.page == old @named.page
 
   item = parse_item(line)
@@ -213,7 +216,7 @@ fn parse_item(line: Str) -> Item? {
         kind: :text,
         digits,
         quote: try before.strip_suffix(" "),
-        answer: answer.trim_chars(blanks),
+        answer: answer.trim_chars(padding),
       }
     }
   }

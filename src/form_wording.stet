@@ -55,6 +55,8 @@ fn after_mention(words: [u8]) -> [u8]? {
 
 pub fn page_line(file_name: Str) -> Text { "page {quoted(file_name)}" }
 
+pub fn begins_as_page_line(line: [u8]) -> Bool { line.cut(' ').0 == "page" }
+
 pub fn quoted(words: Str) -> Text {
   var text = "\""
   for character in words.chars {

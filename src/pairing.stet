@@ -18,7 +18,7 @@ const reach = 40
 const margin = 5
 
 // Blank text has only these. Str.is_blank would count other kinds of space too.
-const blanks = ascii_set(" \t\r\n")
+const blank_characters = ascii_set(" \t\r\n")
 
 pub type Home =
   | grouped_with(photo: Int)
@@ -221,7 +221,7 @@ fn needs_a_group(page: Page, text: Int) -> Bool {
 
   is_out_of_sight(page, text)
     or (page.objects[text].content is :text(wording)
-      and wording.bytes.all(byte => blanks.has(byte)))
+      and wording.bytes.all(byte => blank_characters.has(byte)))
 }
 
 fn fits_of(page: Page, visible: [VisiblePhoto], caption: Int) -> List<Fit> {
