@@ -2,7 +2,9 @@
 import ./grouping { groups_allow, is_allowed, is_group_of }
 import ./page { Page, is_photo }
 import ./rect { Span }
-import ./visibility { VisiblePhoto, are_those_seen, is_as_seen, is_hidden, is_on_top, lies_over }
+import ./visibility {
+  VisiblePhoto, are_those_seen, is_as_seen, is_hidden, compute_is_on_top, is_on_top,
+}
 
 part proofs/mats
 
@@ -23,7 +25,7 @@ spec fn frames(page: Page, mat: Int, picture: Int) -> Bool {
 
   (outer, inner) = (page.objects[mat].frame, page.objects[picture].frame)
   not is_hidden(page, picture)
-    and lies_over(page.objects, picture, mat)
+    and is_on_top(page.objects, picture, mat)
     and is_narrow(outer.x, inner.x, page.width)
     and is_narrow(outer.y, inner.y, page.height)
     and is_narrow(inner.x + inner.width, outer.x + outer.width, page.width)
@@ -104,7 +106,7 @@ fn framed_by(page: Page, by_left_edge: Map<Int, List<VisiblePhoto>>, mat: Int) -
 
       is_framed = leaves_borders(outer.across, photo.frame.across)
         and leaves_borders(outer.down, photo.frame.down)
-        and is_on_top(page.objects, photo.index, mat)
+        and compute_is_on_top(page.objects, photo.index, mat)
       if is_framed { pictures.push(photo.index) }
     }
   }

@@ -7,8 +7,8 @@ import ./grouping {
 import ./mats { Mats, is_mat_for, passes_to }
 import ./page { Object, Page, groups_nest, is_photo }
 import ./visibility {
-  VisiblePhoto, is_hidden, is_on_top, is_out_of_sight, is_within, lies_out_of_sight, lies_over,
-  lies_within,
+  VisiblePhoto, is_hidden, compute_is_on_top, compute_is_out_of_sight, compute_is_within,
+  is_out_of_sight, is_on_top, is_within,
 }
 
 // An ungrouped text that's more than this many millimeters from every photo isn't a caption.
@@ -66,9 +66,18 @@ pub spec fn is_stray(page: Page, text: Int) -> Bool {
   opaque
 
   object = page.objects.get(text) else return false
-  lies_out_of_sight(page, text)
+  is_out_of_sight(page, text)
     or (object.content is :text(wording)
       and every byte in wording.bytes { byte is ' ' | '\t' | '\r' | '\n' })
+}
+
+fn compute_is_stray(page: Page, text: Int) -> Bool {
+  proved require 0 <= text < page.objects.size
+  claim result == is_stray(page, text)
+
+  compute_is_out_of_sight(page, text)
+    or (page.objects[text].content is :text(wording)
+      and wording.bytes.all(byte => blank_characters.has(byte)))
 }
 
 spec fn rivals_among(objects: [Object], fits: [Fit], caption: Int) -> [Fit] {
@@ -94,16 +103,16 @@ spec fn contends_through(page: Page, fits: [Fit], leader: Fit, photo: Int) -> Bo
 
   cost = leader.backdrop_cost else return photo == leader.photo
   (photo == leader.photo and every fit in fits {
-    if lies_over(page.objects, fit.photo, photo) and lies_within(page, fit.photo, photo) {
+    if is_on_top(page.objects, fit.photo, photo) and is_within(page, fit.photo, photo) {
       cost <= fit.cost + 5
     }
   })
     or any fit in fits {
       fit.photo == photo
-        and lies_over(page.objects, photo, leader.photo)
+        and is_on_top(page.objects, photo, leader.photo)
         and fit.cost <= cost + 5
         and every other in fits {
-          if lies_over(page.objects, other.photo, leader.photo) { fit.cost <= other.cost + 5 }
+          if is_on_top(page.objects, other.photo, leader.photo) { fit.cost <= other.cost + 5 }
         }
     }
 }
@@ -191,7 +200,7 @@ fn pick(page: Page, visible: [VisiblePhoto], caption: Int, grouped: [Int]) -> Li
   claim result == grouped or every photo in result { not is_hidden(page, photo) }
   claim if result.is_empty() { grouped.is_empty() }
 
-  if grouped.is_empty() and needs_a_group(page, caption) { return [] }
+  if grouped.is_empty() and compute_is_stray(page, caption) { return [] }
 
   fits = fits_of(page, visible, caption)
   prove every fit in fits {
@@ -213,15 +222,6 @@ fn pick(page: Page, visible: [VisiblePhoto], caption: Int, grouped: [Int]) -> Li
   // So if the group has just one photo, that's the one chosen.
   prove groups_allow(page.objects, caption, photos[0])
   photos
-}
-
-fn needs_a_group(page: Page, text: Int) -> Bool {
-  proved require 0 <= text < page.objects.size
-  claim result == is_stray(page, text)
-
-  is_out_of_sight(page, text)
-    or (page.objects[text].content is :text(wording)
-      and wording.bytes.all(byte => blank_characters.has(byte)))
 }
 
 fn fits_of(page: Page, visible: [VisiblePhoto], caption: Int) -> List<Fit> {
@@ -250,7 +250,7 @@ fn choose(page: Page, fits: [Fit]) -> List<Int> {
     if result.has(photo) {
       any fit in fits {
         is_among_the_best(fits, fit)
-          and (fit.photo == photo or lies_over(page.objects, photo, fit.photo))
+          and (fit.photo == photo or is_on_top(page.objects, photo, fit.photo))
       }
     }
   }
@@ -258,7 +258,7 @@ fn choose(page: Page, fits: [Fit]) -> List<Int> {
   claim every fit in fits {
     if is_among_the_best(fits, fit) and not result.has(fit.photo) {
       any other in fits {
-        result.has(other.photo) and lies_over(page.objects, other.photo, fit.photo)
+        result.has(other.photo) and is_on_top(page.objects, other.photo, fit.photo)
       }
     }
   }
@@ -297,22 +297,22 @@ fn contenders_from(page: Page, fits: [Fit], leader: Fit) -> List<Int> {
   claim not result.is_empty() and every photo in result { fits.any(fit => fit.photo == photo) }
 
   claim result.has(leader.photo) or any other in fits {
-    result.has(other.photo) and lies_over(page.objects, other.photo, leader.photo)
+    result.has(other.photo) and is_on_top(page.objects, other.photo, leader.photo)
   }
 
   cost = leader.backdrop_cost else return [leader.photo]
   on_top = fits.filter(
-    fit => fit.cost <= cost + margin and is_on_top(page.objects, fit.photo, leader.photo)
+    fit => fit.cost <= cost + margin and compute_is_on_top(page.objects, fit.photo, leader.photo)
   )
   prove every fit: Fit {
     on_top.has(fit)
       == (fits.has(fit)
         and fit.cost <= cost + 5
-        and lies_over(page.objects, fit.photo, leader.photo))
+        and is_on_top(page.objects, fit.photo, leader.photo))
   }
 
   is_ruled_out =
-    on_top.any(fit => fit.cost + margin < cost and is_within(page, fit.photo, leader.photo))
+    on_top.any(fit => fit.cost + margin < cost and compute_is_within(page, fit.photo, leader.photo))
 
   var photos = best_of(on_top).map(fit => fit.photo)
   prove every photo: Int {
@@ -321,7 +321,7 @@ fn contenders_from(page: Page, fits: [Fit], leader: Fit) -> List<Int> {
 
   prove every fit in on_top {
     is_among_the_best(on_top, fit) == every other in fits {
-      if lies_over(page.objects, other.photo, leader.photo) { fit.cost <= other.cost + 5 }
+      if is_on_top(page.objects, other.photo, leader.photo) { fit.cost <= other.cost + 5 }
     }
   }
 

@@ -1,14 +1,38 @@
 // Which parts of a photo or a text can be seen. Nothing beyond the page's edges can. Only photos
 // cover it, since the rectangle of a sticker or a text may be mostly clear.
+//
+// Here and in pairing.stet, each `is_…` is a spec function, which never runs. Where the code needs
+// its answer, `compute_is_…` works that out, and is proved to agree.
 import ./page { Object, Page, is_photo }
 import ./rect { Patch }
+
+// An object's place in the order of drawing.
+data Level { layer: Int, index: Int }
+
+spec fn is_in_front(front: Level, back: Level) -> Bool {
+  front.layer > back.layer or (front.layer == back.layer and front.index > back.index)
+}
+
+fn compute_is_in_front(front: Level, back: Level) -> Bool {
+  claim result == is_in_front(front, back)
+
+  (front.layer, front.index) > (back.layer, back.index)
+}
+
+fn level_of(objects: [Object], index: Int) -> Level {
+  proved require 0 <= index < objects.size
+
+  // hides_at calls this too, so a slip here would change what the claims say.
+  claim result.layer == objects[index].layer and result.index == index
+
+  Level { layer: objects[index].layer, index }
+}
 
 spec fn hides_at(objects: [Object], front: Int, back: Int, x: Int, y: Int) -> Bool {
   is_photo(objects, front)
     and 0 <= back < objects.size
     and objects[front].frame.has(x, y)
-    and (objects[front].layer > objects[back].layer
-      or (objects[front].layer == objects[back].layer and front > back))
+    and is_in_front(level_of(objects, front), level_of(objects, back))
 }
 
 spec fn is_on_paper(page: Page, x: Int, y: Int) -> Bool {
@@ -24,7 +48,7 @@ spec fn is_uncovered_at(page: Page, index: Int, x: Int, y: Int) -> Bool {
 }
 
 // Whether photos cover all that an object has on the page, which may be nothing.
-pub spec fn lies_out_of_sight(page: Page, index: Int) -> Bool {
+pub spec fn is_out_of_sight(page: Page, index: Int) -> Bool {
   opaque
 
   every x: Int, y: Int { not is_uncovered_at(page, index, x, y) }
@@ -32,9 +56,9 @@ pub spec fn lies_out_of_sight(page: Page, index: Int) -> Bool {
 
 // This stops at the first part that shows. Finding them all, as for a photo, would be slow for a
 // large text behind many photos.
-pub fn is_out_of_sight(page: Page, index: Int) -> Bool {
+pub fn compute_is_out_of_sight(page: Page, index: Int) -> Bool {
   proved require 0 <= index < page.objects.size
-  claim result == lies_out_of_sight(page, index)
+  claim result == is_out_of_sight(page, index)
 
   objects = page.objects
   whole = page.trimmed_frame(index) else return true
@@ -78,13 +102,14 @@ fn next_cover(objects: [Object], back: Int, part: Patch, start: Int) -> Int? {
   proved require is_clear_of(objects, start, back, part)
   claim is_clear_of(objects, result else objects.size, back, part)
   claim if result is some(front) {
-    is_photo(objects, front) and (objects[front].layer, front) > (objects[back].layer, back)
+    is_photo(objects, front) and is_in_front(level_of(objects, front), level_of(objects, back))
   }
 
-  layer = objects[back].layer
+  level = level_of(objects, back)
   for front in start..objects.size {
     other = objects[front]
-    if other.content is not :photo(_) or (other.layer, front) <= (layer, back) { continue }
+    if other.content is not :photo(_) { continue }
+    if not compute_is_in_front(level_of(objects, front), level) { continue }
     if other.frame.patch().overlaps(part) { return front }
   }
 
@@ -96,10 +121,12 @@ spec fn shows_at(page: Page, photo: Int, x: Int, y: Int) -> Bool {
   is_photo(page.objects, photo) and is_uncovered_at(page, photo, x, y)
 }
 
+// A photo is hidden if it's out of sight. Anything else counts as hidden too, so whatever isn't
+// hidden is a photo that shows.
 pub spec fn is_hidden(page: Page, photo: Int) -> Bool {
   opaque
 
-  every x: Int, y: Int { not shows_at(page, photo, x, y) }
+  not is_photo(page.objects, photo) or is_out_of_sight(page, photo)
 }
 
 // This ties is_hidden to the plainest cases: a photo that's wholly behind one other, and one that
@@ -117,7 +144,7 @@ pub proof fn a_covered_photo_is_hidden(page: Page, front: Int, back: Int) {
 }
 
 // Whether one photo covers any of another.
-pub spec fn lies_over(objects: [Object], front: Int, back: Int) -> Bool {
+pub spec fn is_on_top(objects: [Object], front: Int, back: Int) -> Bool {
   opaque
 
   is_photo(objects, back) and any x: Int, y: Int {
@@ -125,23 +152,24 @@ pub spec fn lies_over(objects: [Object], front: Int, back: Int) -> Bool {
   }
 }
 
-pub fn is_on_top(objects: [Object], front: Int, back: Int) -> Bool {
+pub fn compute_is_on_top(objects: [Object], front: Int, back: Int) -> Bool {
   proved require is_photo(objects, front), is_photo(objects, back)
-  claim result == lies_over(objects, front, back)
+  claim result == is_on_top(objects, front, back)
 
   (over, under) = (objects[front], objects[back])
 
   // If they overlap, then they do at this corner.
   spec x = max(over.frame.x, under.frame.x)
   spec y = max(over.frame.y, under.frame.y)
-  prove lies_over(objects, front, back)
+  prove is_on_top(objects, front, back)
     == (hides_at(objects, front, back, x, y) and under.frame.has(x, y))
 
-  (over.layer, front) > (under.layer, back) and over.frame.patch().overlaps(under.frame.patch())
+  compute_is_in_front(level_of(objects, front), level_of(objects, back))
+    and over.frame.patch().overlaps(under.frame.patch())
 }
 
 // Whether one photo stays within another's frame, apart from what hangs over the page's edges.
-pub spec fn lies_within(page: Page, inner: Int, outer: Int) -> Bool {
+pub spec fn is_within(page: Page, inner: Int, outer: Int) -> Bool {
   opaque
 
   is_photo(page.objects, inner) and is_photo(page.objects, outer) and every x: Int, y: Int {
@@ -151,12 +179,12 @@ pub spec fn lies_within(page: Page, inner: Int, outer: Int) -> Bool {
   }
 }
 
-pub fn is_within(page: Page, inner: Int, outer: Int) -> Bool {
+pub fn compute_is_within(page: Page, inner: Int, outer: Int) -> Bool {
   proved require is_photo(page.objects, inner), is_photo(page.objects, outer)
-  claim result == lies_within(page, inner, outer)
+  claim result == is_within(page, inner, outer)
 
   frame = page.trimmed_frame(inner) else return true
-  prove if lies_within(page, inner, outer) {
+  prove if is_within(page, inner, outer) {
     page.objects[outer].frame.has(frame.across.start, frame.down.start)
       and page.objects[outer].frame.has(frame.across.end - 1, frame.down.end - 1)
   }
@@ -198,6 +226,10 @@ pub fn visible_photos(page: Page) -> List<VisiblePhoto> {
 
   var photos = List<VisiblePhoto>()
   for index, object in page.objects {
+    invariant every done in 0..index {
+      is_hidden(page, done) or photos.any(photo => photo.index == done)
+    }
+
     if object.content is :photo(_) and look_at(page, index) is some(photo) { photos.push(photo) }
   }
 
@@ -229,7 +261,7 @@ fn visible_parts(page: Page, photo: Int) -> List<Patch> {
     result.any(part => part.has(x, y)) == shows_at(page, photo, x, y)
   }
 
-  layer = page.objects[photo].layer
+  level = level_of(page.objects, photo)
   whole = page.trimmed_frame(photo) else return []
   var parts: List<Patch> = [whole]
   for index, other in page.objects {
@@ -239,9 +271,11 @@ fn visible_parts(page: Page, photo: Int) -> List<Patch> {
           and every done in 0..index { not hides_at(page.objects, done, photo, x, y) })
     }
 
-    if other.content is not :photo(_) or (other.layer, index) <= (layer, photo) { continue }
+    if other.content is not :photo(_) { continue }
+    if not compute_is_in_front(level_of(page.objects, index), level) { continue }
     cover = other.frame.patch()
-    if cover.overlaps(whole) { parts = cut_out(parts, cover) }
+    if not cover.overlaps(whole) { continue }
+    parts = cut_out(parts, cover)
     if parts.is_empty() { break }
   }
 
