@@ -33,6 +33,11 @@ pub const pier = photo("pier", at(10, 10, 60, 40))
 pub const beach = photo("beach", at(10, 70, 60, 40))
 pub const between = at(10, 55, 60, 10)
 
+// A picture on a mat, with a caption beneath them.
+pub const mat = photo("mat", at(10, 10, 112, 92))
+pub const wedding = photo("wedding", at(16, 16, 100, 80), layer: 1)
+pub const under_mat = text("Our wedding", at(26, 105, 80, 10))
+
 // Has every kind of object, a group inside a group, and an object after both have ended.
 pub fn varied_page() -> Page {
   page_of([
