@@ -1,7 +1,5 @@
-import html
-import ./chapter { Chapter }
 import ./form { Form }
-import ./render
+import ./test_albums { Wording, album_of, wordings }
 import ./test_pages {
   Sketch, at, harbor_page, lawn_page, page_of, sketched_page, text, wedding_page, whitby_page,
 }
@@ -253,36 +251,15 @@ fn expect_followed_or_reported(lines: [Text], position: Int, named: NamedPage) {
 type Pick = Int where 0 <= it <= 5
 type Reply = nothing | title | by_itself | numbers(first: Pick, more: List<Pick>)
 
-// Returns each wording in the album's order, with its place: the class or the name of the tag that
-// begins that, and the numbers of its photos.
-fn places_in(album: Str) -> List<(Text, Text)> {
-  var found = List<(Text, Text)>(), kind = "", photos = List<Text>(), is_in_wording = false
-  for token in html.tokens(album) {
-    match token {
-      :start(tag) => {
-        if tag.name is "figure" | "div" | "h3" {
-          kind = tag.get("class") else tag.name
-          photos.clear()
-        }
+// Where a text should be, as a Wording's place and photos.
+type Place = (Text, List<Text>)
 
-        link = tag.get("id") else tag.get("href") else ""
-        if link.cut_text("-photo-").1 is some(number) { photos.push(number) }
-        is_in_wording = tag.get("class") == "wording"
-        if is_in_wording { found.push(("", place(kind, photos))) }
-      }
-      :end(_) => is_in_wording = false
-      :text(words) => if is_in_wording { found[found.size - 1].0.add(words) }
-      :comment(_) => {}
-    }
-  }
-
-  found
+fn place(kind: Str, numbers: [Text]) -> Place {
+  (kind, numbers.map(number => "#page-1-photo-{number}"))
 }
 
-fn place(kind: Str, photos: [Text]) -> Text { "{kind} {photos.join(" ")}" }
-
 // Where the album has a text with this comment, if it has no answer.
-fn place_by_comment(comment: Str) -> Text {
+fn place_by_comment(comment: Str) -> Place {
   photos = comment.split_in(ascii_set(" ,?")).filter(is_number).map(word => copy word)
   place(
     if photos.is_empty() { "h3" } else if photos.size == 1 { "figure" } else { "question" },
@@ -291,7 +268,7 @@ fn place_by_comment(comment: Str) -> Text {
 }
 
 // Returns the reply as a form writes it, and the place that it asks for.
-fn spelled_out(reply: Reply, photo_count: Int) -> (Text, Text)? {
+fn spelled_out(reply: Reply, photo_count: Int) -> (Text, Place)? {
   match reply {
     :nothing => none
     :title => ("title", place("wording", []))
@@ -311,7 +288,7 @@ test "every answer is followed and carried over, and no other text moves" (
   named = NamedPage("page", sketched_page(parts.map(part => part.0)))
   lines = Form.of([named], [Map()]).text.lines().map(line => copy line)
   photo_count = lines.count(line => line.starts_with("photo "))
-  var filled = "", expected = List<(Text, Text)>(), is_allowed = true
+  var filled = "", expected = List<Wording>(), is_allowed = true
   for position, line in lines {
     filled.add(line)
     if line.starts_with("text ") {
@@ -324,7 +301,8 @@ test "every answer is followed and carried over, and no other text moves" (
       }
 
       quote = line.split('"').get(1) else panic("a text line has a quote")
-      expected.push((quote.replace(`\t`, "\t").replace(`\r`, "\r").replace(`\n`, "\n"), wanted))
+      words = quote.replace(`\t`, "\t").replace(`\r`, "\r").replace(`\n`, "\n")
+      expected.push(Wording { words, place: wanted.0, photos: wanted.1 })
     }
 
     filled.add("\n")
@@ -339,15 +317,13 @@ test "every answer is followed and carried over, and no other text moves" (
   expect Form.of([named], given).text == filled
 
   // Sorting is stable, so this also compares the order within each place.
-  source = render.whole_album([Chapter(named, given[0])]).into_text() else panic("it's UTF-8")
-  found = places_in(source)
+  found = wordings(album_of([named.page], given[0]))
   expect found.size == parts.count(part => part.0.kind is :text | :blank_text)
   expect found.sorted_by(section_of) == expected.sorted_by(section_of)
 
   // Leaving out hidden photos moves no text, and breaks no link.
-  shorter = render.whole_album([Chapter(named, given[0], skip_hidden: true)]).into_text()
-    else panic("it's UTF-8")
-  expect places_in(shorter) == found
+  shorter = album_of([named.page], given[0], skip_hidden: true)
+  expect wordings(shorter) == found
   for number in 1..=photo_count {
     id = "page-1-photo-{number}"
     if shorter.contains("href='#{id}'") { expect shorter.contains("id=\"{id}\"") }
@@ -355,6 +331,6 @@ test "every answer is followed and carried over, and no other text moves" (
 }
 
 // All questions are in one place, as are all shared captions, but each figure is its own.
-fn section_of(item: (Text, Text)) -> Text {
-  if item.1.starts_with("figure") { item.1 } else { item.1.cut(' ').0 }
+fn section_of(item: Wording) -> Text {
+  if item.place == "figure" { item.photos.join(" ") } else { item.place }
 }

@@ -1,55 +1,30 @@
 import html
-import ./answer { Answer, Answers }
-import ./page { NamedPage, Page }
+import ./answer { Answer }
 import ./sheet { arrange }
+import ./test_albums { Wording, album_of, wordings }
 import ./test_pages { Sketch, at, group, harbor_page, page_of, photo, sketched_page, sticker, text }
-
-fn album_of(pages: [Page]) -> Text {
-  chapters = pages.map(page => Chapter(NamedPage("page.scb", page)))
-  whole_album(chapters).into_text() else panic("an album is UTF-8")
-}
-
-// Reads the album as a browser would. Returns each wording with the id of the figure that it's in,
-// or the links of its question, or neither.
-fn wordings(source: Str) -> List<(Text, List<Text>)> {
-  var found = List<(Text, List<Text>)>(), photos = List<Text>(), is_in_wording = false
-  for token in html.tokens(source) {
-    match token {
-      :start(tag) => {
-        if tag.name == "figure" and tag.get("id") is some(id) { photos.push("#{id}") }
-        if tag.get("href") is some(link) { photos.push(link) }
-        is_in_wording = tag.get("class") == "wording"
-        if is_in_wording { found.push(("", photos)) }
-      }
-      :end(name) => {
-        is_in_wording = false
-        if name is "figure" | "div" | "ul" { photos.clear() }
-      }
-      :text(words) => if is_in_wording { found[found.size - 1].0.add(words) }
-      :comment(_) => {}
-    }
-  }
-
-  found
-}
 
 test "each text is written once, where its sheet puts it" (sketches: List<Sketch>) {
   page = sketched_page(sketches)
   sheet = arrange(page)
-  var expected = List<(Text, List<Text>)>(), links = Map<Int, Text>()
+  var expected = List<Wording>(), links = Map<Int, Text>()
   for position, entry in sheet.entries {
     link = "#page-2-photo-{position + 1}"
     links[entry.photo] = link
-    for caption in entry.captions { expected.push((caption.wording, [link])) }
+    for caption in entry.captions {
+      expected.push(Wording { words: caption.wording, place: "figure", photos: [link] })
+    }
   }
 
   for question in sheet.questions {
     offered =
       links.filter_map((index, link) => if question.photos.has(index) { some(link) } else { none })
-    expected.push((question.caption.wording, offered))
+    expected.push(Wording { words: question.caption.wording, place: "question", photos: offered })
   }
 
-  for caption in sheet.other_text { expected.push((caption.wording, [])) }
+  for caption in sheet.other_text {
+    expected.push(Wording { words: caption.wording, place: "h3", photos: [] })
+  }
 
   source = album_of([page_of([]), page])
   expect wordings(source) == expected
@@ -78,12 +53,7 @@ test "wording is unchanged in a caption, in a question and by itself" (fragments
     text(words, at(105, 10, 10, 10)),
     text(words, at(0, 190, 80, 10)),
   ])
-  expect wordings(album_of([page])).map(found => found.0) == [words, words, words]
-}
-
-fn answered_album(page: Page, answers: Answers) -> Text {
-  whole_album([Chapter(NamedPage("page.scb", page), answers)]).into_text()
-    else panic("an album is UTF-8")
+  expect wordings(album_of([page])).map(found => found.words) == [words, words, words]
 }
 
 test "wording is unchanged in a title and in a shared caption" (fragments: List<Fragment>) {
@@ -91,8 +61,10 @@ test "wording is unchanged in a title and in a shared caption" (fragments: List<
   frame = at(0, 0, 9, 9)
   page = page_of([photo("a", frame), photo("b", frame), text(words, frame), text(words, frame)])
   answers = Map.of_pairs([(2, Answer.several([1, 0])), (3, Answer.title)])
-  expect wordings(answered_album(page, answers))
-    == [(words, []), (words, ["#page-1-photo-1", "#page-1-photo-2"])]
+  expect wordings(album_of([page], answers)) == [
+    Wording { words, place: "wording", photos: [] },
+    Wording { words, place: "shared", photos: ["#page-1-photo-1", "#page-1-photo-2"] },
+  ]
 }
 
 test "titles go above the photos, and shared captions between those and the questions" {
@@ -102,7 +74,7 @@ test "titles go above the photos, and shared captions between those and the ques
     (3, Answer.title),
     (5, Answer.several([2, 0])),
   ])
-  source = answered_album(harbor_page(), answers)
+  source = album_of([harbor_page()], answers)
   expect source.contains("""
     <h2>Page 1 <small>page.scb</small></h2>
     <h3 class='wording' dir='auto'>Whitby</h3>
@@ -180,7 +152,8 @@ test "a picture whose signature is wrong or cut short gets a note, and keeps its
       page_of([photo("snap", at(0, 0, 9, 9), picture: bytes), text("Hi", at(0, 9, 9, 9))]),
     ])
     expect attributes(source, "src") == [] and source.count("This picture can't be shown.") == 1
-    expect wordings(source) == [("Hi", ["#page-1-photo-1"])]
+    expect wordings(source)
+      == [Wording { words: "Hi", place: "figure", photos: ["#page-1-photo-1"] }]
   }
 }
 
@@ -223,13 +196,8 @@ test "the style keeps a wording's spaces and line breaks" {
   expect album_of([]).contains(".wording \{ white-space: pre-wrap;")
 }
 
-fn skipping_album(page: Page, answers: Answers = Map()) -> Text {
-  whole_album([Chapter(NamedPage("page.scb", page), answers, skip_hidden: true)]).into_text()
-    else panic("an album is UTF-8")
-}
-
 test "the photos that stay keep their numbers, and the note comes after the stickers" {
-  source = skipping_album(page_of([
+  page = page_of([
     photo("between", at(30, 15, 40, 20)),
     photo("left", at(10, 10, 40, 30), layer: 1),
     photo("right", at(50, 10, 40, 30), layer: 1),
@@ -237,7 +205,8 @@ test "the photos that stay keep their numbers, and the note comes after the stic
     photo("top", at(10, 70, 40, 30), layer: 1),
     photo("starred", at(100, 70, 20, 20)),
     sticker("star", at(95, 65, 30, 30), layer: 2),
-  ]))
+  ])
+  source = album_of([page], skip_hidden: true)
   expect attributes(source, "id").join(" ")
     == "page-1 page-1-photo-1 page-1-photo-2 page-1-photo-4 page-1-photo-5 page-1-photo-6"
   expect source.contains("Photo 4: sliver<")
@@ -251,11 +220,12 @@ test "the photos that stay keep their numbers, and the note comes after the stic
 }
 
 test "a page that loses all its photos is still there, without their pictures" {
-  source = skipping_album(page_of([
+  page = page_of([
     photo("Tom & Ann's <2>", at(320, 60, 40, 40), picture: "GIF89a"),
     photo("spare", at(320, 10, 40, 40), picture: "GIF89a"),
     text("Ticket stub", at(10, 10, 40, 10)),
-  ]))
+  ])
+  source = album_of([page], skip_hidden: true)
   expect source.ends_with("""
     <h2>Page 1 <small>page.scb</small></h2>
     <div class="photos">
@@ -271,7 +241,7 @@ test "a page that loses all its photos is still there, without their pictures" {
 test "a page whose hidden photo has a caption is written as it is without the option" {
   frame = at(0, 0, 9, 9)
   page = page_of([group(2), photo("under", frame), text("Hi", frame), photo("over", frame)])
-  expect skipping_album(page) == album_of([page])
+  expect album_of([page], skip_hidden: true) == album_of([page])
 }
 
 // Works out the album with the option from the one without it, by cutting out each figure that has
@@ -300,5 +270,5 @@ test "the option only moves hidden photos that have no text from their figures t
   sketches: List<Sketch>,
 ) {
   page = sketched_page(sketches)
-  expect skipping_album(page) == with_figures_cut(album_of([page]))
+  expect album_of([page], skip_hidden: true) == with_figures_cut(album_of([page]))
 }
