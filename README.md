@@ -1,20 +1,29 @@
 # Scrapbook Caption Rescue
-Turns saved scrapbook pages into an album with each caption beside its photo. Where a caption could
-describe more than one photo, the album asks, and you can answer in a form. The album is a single web
-page, with the pictures inside it.
+This command rescues scrapbook pages that an older program saved. Those pages say where each photo and
+piece of text lies, but not which caption belongs to which photo. The command works that out, and makes an
+album with each caption beside its photo. Where a caption could describe more than one photo, the album
+asks, and you can answer in a form. The album is a single web page, with the pictures inside it.
 
-The pages come from an older program, whose C module is in legacy/. Its header describes the format.
-This command has its own loader, and checks every object against the old one, which runs in a sandbox.
+The older program's C module is in legacy/, and its header describes the format. This command has its own
+loader, and checks every object against the old one, which runs in a sandbox.
 
-## Running it
-Build it with `stet build`, which needs a C compiler. Keep tmp/main.foreign beside tmp/main. Then make
-two sample pages, turn them into an album, and open tmp/album.html in a browser:
+## Making an album
+You need Stet and a C compiler. From the top of the project, these lines build the command, make two sample
+pages and turn them into an album:
 
+    stet build
     cc -Ilegacy sample/make_sample.c legacy/scrapbook.c -o tmp/make_sample
     (cd tmp && ./make_sample)
     tmp/main tmp/seaside.scb tmp/garden.scb --out tmp/album.html
 
-Without `--out`, it prints the album. It exits with 1 if a page or the answers can't be used, with 2
+The last line prints this summary on standard error:
+
+    The old loader agrees about 12 objects on 2 pages. The album has 1 question.
+
+Open tmp/album.html in a browser to see the result. For your own album, name your pages in the order that
+you want them. If you move tmp/main, keep tmp/main.foreign beside it.
+
+Without `--out`, the command prints the album. It exits with 1 if a page or the answers can't be used, with 2
 for a wrong command line, and with 3 if the album or the form can't be written.
 
 An album only replaces a file that's empty or begins with `<!doctype html>`, as an earlier album does. If
@@ -68,6 +77,9 @@ each `=` as it is, since it's checked against the page. Every page in the file h
 command line, in the same way: `./tmp/seaside.scb` isn't `tmp/seaside.scb`. If any line is bad, each is
 reported by its number, with the reason, and nothing is written.
 
+**Keep the photo lines,** since they're what catches a page that has changed. Without them, or if photos
+share a name, an answer can move to another photo. Comments of your own aren't carried over to a new form.
+
 Answers only count after the `=` on the text's own line. So a line is bad if it begins with a comment that
 the form writes above a text, and has more than spaces or tabs after it, as in
 `# Question: photo 1 or photo 2? 2`. Other comments are free, even a text's line with `#` put before it.
@@ -77,7 +89,10 @@ A run reads one answers file. Giving `--answers` more than once is a wrong comma
 file, and so is repeating `--out` or `-o`.
 
 `--out` can't be the answers that are being read, and a form never replaces a file. Use `--out`, and not
-the shell's `>`: **`> tmp/answers.txt` empties that file before this command starts.**
+the shell's `>`: **`> tmp/answers.txt` empties that file before this command starts.** Nothing checks
+where printed output goes, so `>` or `>>` can ruin a page or your answers, and an album at `--out /dev/stdout`
+or `/dev/stderr` can be added to a form in that way too. A file that another program puts at `--out` during
+the save itself can still be replaced.
 
 ## Leaving out hidden photos
 A photo is *hidden* if none of it shows on the page, since other photos cover it or it's off the edge.
@@ -88,6 +103,10 @@ The album has it anyway, with a remark. For a copy without those photos, add `--
 Each page that lost photos ends with a note, such as "Left out: photo 1 (blurry.bmp)", and the summary on
 standard error counts them. The other photos keep their numbers, so the same answers work with the option
 and without it. With `--form`, it changes nothing.
+
+Every photo counts as a solid rectangle, whatever its picture is. **So a photo that you can only see through
+a clear part of another, such as a PNG frame, counts as hidden, and can be left out.** Text behind such a
+frame counts as covered.
 
 **A hidden photo stays if some text belongs to it,** and keeps its remark. To find any, search the album
 for "completely hidden".
@@ -112,9 +131,9 @@ left out of all that's measured here.
    millimeters (across plus down), up to 20 more for not lining up with the caption, and up to 20 more
    for the share of the caption that isn't on it. The lowest cost wins.
 4. **Questions.** If another photo's cost is within 5 of the lowest, the caption appears in a question.
-5. **Backdrops.** A photo with another lying wholly on it is a backdrop. If steps 3 and 4 pick a backdrop
-   that the text is on, it's compared again with just the photos on top of it, and this time the text
-   counts as 10 mm off it. So a caption just beneath a smaller photo still goes to that one. A photo
+5. **Backdrops.** A photo is a backdrop if another that can be seen lies wholly on it. If steps 3 and 4 pick
+   a backdrop that the text is on, it's compared again with just the photos on top of it, and this time the
+   text counts as 10 mm off it. That gives a smaller photo a chance at a caption just beneath it. A photo
    that's only partly on the backdrop can join it in a question, but can't rule it out.
 6. **Mats.** A photo *frames* another if that one can be seen, lies wholly on it, and leaves a border of
    0 to 15 mm on each side. A photo that frames another is a mat. If the steps above pick a mat, the
@@ -122,91 +141,94 @@ left out of all that's measured here.
    the caption, and otherwise the question offers each once. For a grouped caption, only photos in its
    group count as framed. Mats are still listed as photos.
 
-A page doesn't say what's a mat, so step 6 has a limit: it only goes by borders. A real photo counts as
-a mat if one on top of it comes within 15 mm of all four edges, and then loses its caption to that one.
-A real mat doesn't count if its picture sticks out or any border is wider, as one usually is when two
-pictures lie side by side, so it can keep the caption. In both cases, a caption that's grouped with just
-the right photo stays there, and an answer can put any other where it belongs.
+### Where those steps go wrong
+**Position is a guess, so read the album through, even if it asks nothing.** A strip of paper that was saved
+as a photo, a reject that sticks out from behind its replacement, or a tall neighbor can take a caption
+without a question. A group keeps a caption from a replacement photo that isn't in it.
+
+A page doesn't say what's a mat, so step 6 only goes by borders. A real photo counts as a mat if one on top
+of it comes within 15 mm of all four edges, and then loses its caption to that one. A real mat doesn't count
+if its picture sticks out or any border is wider, as one usually is when two pictures lie side by side, so it
+can keep the caption. Step 5 doesn't always mend that: on background paper, a mat under two pictures takes a
+caption from just beneath one of them.
+
+A caption that's grouped with a single photo always stays there, and an answer can put any other where it
+belongs.
 
 ## What's proved
-The numbers are those of the rules in NOTES.md. The proofs are about what a run writes. They don't say
-that a run finishes, or that it accepts a page or an answer.
+`stet prove` proves these things for every page and every set of answers. The proofs are about what a run
+writes. They don't say that a run finishes, or that it accepts a page or an answer, and they take every photo
+to be a solid rectangle.
 
-They all take a photo to be a solid rectangle, whatever its picture is. **So a photo that you can only see
-through a clear part of another, such as a PNG frame, counts as hidden, and can be left out.** Text behind
-such a frame counts as covered.
+**No text is lost.** Every piece of text on a page appears exactly once, with its wording unchanged.
 
-Where text and photos go, whatever you answer (src/album.stet):
-- **1.** Every piece of text on a page appears exactly once, with its wording unchanged.
-- **2.** A caption grouped with a single photo is with that photo.
-- **8.** Text that has an answer is just where that says, and is in no question. No other text is a title
-  or is shared by several photos. Reading the answers from their file is only tested.
-- Every photo is listed once, and is called hidden exactly when nothing of it shows.
+**Groups and answers are followed.** A caption grouped with a single photo is with that photo, whatever you
+answer. Text that has an answer is just where that says, and no answer moves any other text. Only an answer
+makes a title or a shared caption. With `--answers`, an album is only written if that file was accepted, and
+it follows all the answers that were found there. Finding them in the file is only tested.
 
-Where text goes if it has no answer:
-- **2.** A caption grouped with several photos is with one of those, or in a question that offers no
-  others.
-- **3.** A hidden photo has no caption, except one that's grouped with it alone. A question only offers it
-  for a caption in its group.
-- **4.** A caption is with a photo only if, by the six steps above, it could describe no other. If it could
-  describe several, its question offers exactly those, once each. The measuring that those steps rely on
-  is only tested: the gaps, the costs and which photos are backdrops.
-- **7.** A mat, as step 6 defines one, never keeps a caption or is offered for one, unless the caption is
-  grouped with it and with none of the pictures that it frames.
-- **8.** Where it goes depends on the page alone, so no answer moves it.
-- **12.** Text that's covered, is blank or has no area on the page is listed by itself, unless it's grouped
-  with a photo.
+**Text with no answer goes by the six steps.** It's with a photo only if the steps leave no other. If they
+leave several, its question offers exactly those, once each. The measuring in those steps is only tested. But
+however that comes out, these hold for text with no answer:
+- A caption grouped with several photos is with one of those, or in a question that offers no others.
+- A hidden photo only gets a caption that's grouped with it alone, and is only offered for one in its group.
+- A mat, as step 6 defines one, never keeps a caption or is offered for one, unless the caption is grouped
+  with it and with none of the pictures that it frames.
+- Text that's covered, blank or off the page is listed by itself, unless it's grouped with a photo.
 
-Which photos are left out:
-- **9.** Only hidden photos are.
-- **11.** Without `--skip-hidden`, none is. With it, every hidden photo is, unless it has a caption, shares
-  one or is offered in a question. Those always stay, so no text loses its photo.
+**Every photo is accounted for.** Each is either in the album or named in its page's "Left out" note, just
+once, and has the same number either way. It's called hidden exactly when nothing of it shows. Without
+`--skip-hidden`, none is left out. With it, the photos that are left out are just the hidden ones that have no
+caption, share none and are offered in no question.
 
-What the album's HTML holds (src/render.stet, src/contents.stet):
-- **1 to 3.** It has each text just where the rules above put it: as a title, under its photo's name, as
-  a shared caption, in a question or by itself. Characters such as `<` and `&` decode to what was written.
-- **10.** A photo that's left out has its number and name in its page's note, in order of number, and
-  has no figure. Every other photo has a figure, with the same number as when none is left out, and isn't
-  in the note. A page that lost none has no note.
-- These two are proved of a small reader (src/reading.stet), which finds just the text, the figures and
-  that note. It's not a browser. The rest is only tested, including that a figure has the right picture,
-  which photos a question or a shared caption names, and each page's heading.
+**All of that reaches the album's HTML,** and characters such as `<` and `&` decode to what was written. This
+is proved of a small reader that finds just the text, each photo's label and the note. It isn't a browser.
 
-Which files are read and written (src/main.stet):
-- **5.** A page gets into the album or the form only if both loaders read it the same way. That's checked
-  on every run, and the proof is that no page gets around the check.
-- Every page that you name is in the album, though a file that's named twice needn't be there twice.
-  That the pages are in the order that you name them is only tested.
-- **8.** With `--answers`, an album is only written if that file was read and accepted, and it's made with
-  all the answers that were found there. Without it, there are none. That a second `--answers` is refused
-  is only tested.
-- **6.** The album or the form is the only file that's written. Every run checks, before it saves, that
-  `--out` isn't the answers file or a scrapbook page, that a form would replace no regular file, and that
-  an album would replace none but one that's empty or begins with `<!doctype html>`. Another program could
-  still put a file there during the save. Nothing checks where printed output goes, so the shell's `>` or
-  `>>` can still ruin a page or your answers. An album at `--out /dev/stdout` or `/dev/stderr` can be
-  added to a form in that way too.
+**Every page that you name is in the album, and has been checked.** Each run checks that both loaders read a
+page the same way. The proof is that no page gets into the album or the form without passing.
+
+**The album or the form is the only file that's written.** Each run checks, before it saves, that `--out`
+isn't the answers file or a scrapbook page, that a form would replace no regular file, and that an album would
+only replace one that's empty or begins with `<!doctype html>`. The proof is that no save gets around those
+checks. It doesn't cover the shell's `>` and `>>`, or a file that arrives during the save.
 
 ## What's only tested
-- The gaps and costs, and what counts as a backdrop, against a slow model. Also that for text written on
-  a photo, steps 1 to 5 only pick that photo, or one on top of it, unless the text is grouped.
-- What the form says, what each line of the answers means, and that every bad line is reported. One test
-  fills in the forms of generated pages, and reads back the album and the next form. Two more type an
-  answer on the wrong line, or join a text's line to the one above.
-- That each place keeps reading order.
-- The rest of the HTML: each photo's picture, in each of the four formats, the links that name the photos
-  of a question or a shared caption, the pages' headings, the list of pages that have questions, and the
-  stickers. The tests read it with an HTML tokenizer, but not in a browser.
-- That `--skip-hidden` takes a photo's picture out with its figure, and changes nothing else in the album
-  but the note. Also its count on standard error, and that it changes nothing with `--form`.
-- That standard error names just the photos in the album that can't be shown, in order.
-- The C module, and that sound pages are accepted and read correctly.
-- That pages are in the order that they're named, and that a file that's named twice appears only once,
-  in its first place.
-- That the album's bytes, and no others, reach the output, and that the old album is left whole if saving
-  fails.
-- Size. 500 pages with 500 MB of pictures took 3 seconds and about 500 MB of memory. The time for one
-  page grows with at least the square of its objects. Five pages with the format's maximum of 65,535
-  took up to about 80 seconds each, and a sixth, which is one mat 32,767 layers deep, took 4 minutes
-  (slow/fullest_pages.sh). Those aren't the worst. If photos cross like a lattice, it grows with the
-  cube, and 2,000 of them took 10 seconds. A form takes about as long as its album.
+`stet test --scripts` runs the tests.
+
+**The measuring** of gaps and costs, and what counts as a backdrop, are compared with a slow model on
+generated pages. Another test checks that for ungrouped text written on a photo, steps 1 to 5 only pick that
+photo or one on top of it.
+
+**The form and the answers** are tested for what the form says, what each line of the answers means, and that
+every bad line is reported and a second `--answers` is refused. Some tests fill in the forms of generated
+pages, rightly or on the wrong line, and read back what happens.
+
+**The rest of the HTML** is read with an HTML tokenizer, but not in a browser. That covers each photo's
+picture, which photos a question or a shared caption names, the pages' headings, the list of pages that have
+questions, and the stickers. It's also only tested that photos and text keep reading order, and that
+`--skip-hidden` takes a picture out with its photo and changes nothing else in the album but the note, and
+nothing in the form.
+
+**Loading and saving** are tested with the real C module. The tests check that sound pages are accepted and
+read correctly, that they're in the order that you name them, and that one named twice appears once. They also
+check that just the album's bytes reach the output, and that the old album is left whole if saving fails.
+
+**The messages** are only tested, including the summary's counts and the list of pictures that can't be shown.
+
+**Size** was tried by hand and by slow/fullest_pages.sh. 500 pages with 500 MB of pictures took 3 seconds and
+about 500 MB of memory. The time for one page grows with at least the square of its objects. Five pages with
+the format's maximum of 65,535 took up to about 80 seconds each, and a sixth, which is one mat 32,767 layers
+deep, took 4 minutes. Those aren't the worst. If photos cross like a lattice, it grows with the cube, and 2,000
+of them took 10 seconds. A form takes about as long as its album.
+
+## Finding your way in the code
+NOTES.md has the rules that must always hold. The code is in src/, with its tests in the .tests files.
+
+| To see how | Start at | Which uses |
+|-|-|-|
+| a run goes | main.stet | input.stet, output.stet, messages.stet |
+| a page is loaded | cross_check.stet | loader.stet, old_program.stet, page.stet |
+| a caption finds its photo | pairing.stet | grouping.stet, visibility.stet, fit.stet, mats.stet |
+| a page is arranged for the album | chapter.stet | sheet.stet, answer.stet, numbering.stet |
+| the album is written | render.stet | contents.stet and reading.stet, for its claims |
+| the form is written and read | form.stet, answers_file.stet | form_wording.stet |

@@ -4,7 +4,7 @@ import server/scenarios {
   CommandResult, main_host, read_file, read_file_bytes, run_command, write_file,
 }
 import ./old_program { OldProgram }
-import ./test_pages { at, page_of, photo, text, varied_page, wedding_page, whitby_page }
+import ./test_pages { at, group, page_of, photo, text, varied_page, wedding_page, whitby_page }
 
 const old_album = "<!doctype html>\nold album"
 
@@ -192,6 +192,22 @@ test "any photo on the page will do, and each page gets its own answers" with sc
   })
 }
 
+test "an answer gives covered text to the photo that was covered with it" with scenarios {
+  retaken = OldProgram.save(page_of([
+    photo("reject", at(30, 30, 80, 60), picture: "GIF89a"),
+    text("Uncle Bob, blinking", at(30, 92, 80, 10)),
+    photo("better", at(20, 20, 120, 100), layer: 1, picture: "GIF89a"),
+  ]))
+  with_pages(() => {
+    write_file("p1.scb", retaken)
+    filled = run_command("p1.scb --form").stdout.replace(`blinking" =`, `blinking" = 2`)
+    write_file("answers.txt", "\u{feff}" + filled.replace("\n", "\r\n"))
+    expect words_of(run_command("p1.scb --answers answers.txt").stdout)
+      == "There are no questions to answer.|Page 1 p1.scb|Photo 1: better|"
+        + "Photo 2: reject, which was completely hidden on the page|Uncle Bob, blinking"
+  })
+}
+
 test "a new form carries the answers over, and has room for a new page's" with scenarios {
   with_pages(() => {
     write_file(
@@ -270,6 +286,32 @@ test "a hidden photo that an answer names stays, and isn't counted" with scenari
     run = run_command("lawn.scb --answers answers.txt --skip-hidden")
     expect run.stdout == run_command("lawn.scb --answers answers.txt").stdout
     expect run.stderr.ends_with(" It leaves out 0 hidden photos.\n")
+  })
+}
+
+test "a group, a question and an answer each keep a hidden photo" with scenarios {
+  covered = OldProgram.save(page_of([
+    group(2),
+    photo("grouped", at(10, 10, 20, 20), picture: "GIF89a"),
+    text("Ours", at(10, 112, 20, 8)),
+    group(3),
+    photo("first", at(40, 10, 20, 20), picture: "GIF89a"),
+    photo("second", at(70, 10, 20, 20), picture: "GIF89a"),
+    text("Which?", at(40, 112, 20, 8)),
+    photo("answered", at(10, 40, 20, 20), picture: "GIF89a"),
+    photo("spare", at(40, 40, 20, 20), picture: "GIF89a"),
+    photo("cover", at(0, 0, 110, 110), layer: 1, picture: "GIF89a"),
+    text("Mine", at(70, 112, 20, 8)),
+  ]))
+  with_pages(() => {
+    write_file("p1.scb", covered)
+    write_file("answers.txt", "page \"p1.scb\"\ntext 3 \"Mine\" = 5\n")
+    hidden = "which was completely hidden on the page"
+    expect words_of(run_command("p1.scb --skip-hidden --answers answers.txt").stdout)
+      == "Page 1 has 1 question for you.|Page 1 p1.scb|Photo 1: cover|"
+        + "Photo 2: grouped, {hidden}|Ours|Photo 3: first, {hidden}|Photo 4: second, {hidden}|"
+        + "Photo 5: answered, {hidden}|Mine|"
+        + "Question 1. Does this describe photo 3 or photo 4?|Which?|Left out: photo 6 (spare)"
   })
 }
 

@@ -35,6 +35,35 @@ test "a caption under an inset goes to the inset, and one far from it to the bac
   expect home(objects, at(10, 150, 80, 10)) == :near(0)
 }
 
+test "a caption from 5 to 15 mm beneath an inset raises a question" {
+  objects = [photo("paper", at(0, 0, 127, 127)), photo("inset", at(10, 10, 60, 40))]
+  expect home(objects, at(10, 54, 60, 6)) == :near(1)
+  expect home(objects, at(10, each(55, 65), 60, 6)) == :one_of([0, 1])
+  expect home(objects, at(10, 66, 60, 6)) == :near(0)
+}
+
+test "only a photo that can be seen makes a backdrop" {
+  objects = [
+    photo("paper", at(20, 20, 100, 100)),
+    photo("reject", at(20, 30, 60, 40)),
+    photo("overhanging", at(19, 30, 61, 40)),
+  ]
+  expect home(objects, at(30, 72, 40, 10)) == :near(0)
+}
+
+// README.md gives this as a limit.
+test "on background paper, a mat under two pictures takes a caption from just beneath one" {
+  matted: List<Object> = [
+    photo("mat", at(20, 20, 220, 90)),
+    photo("first", at(25, 25, 100, 80)),
+    photo("second", at(135, 25, 100, 80)),
+  ]
+  under_first = at(45, 108, 60, 10)
+  expect home(matted, under_first) == :near(1)
+  on_paper = [photo("paper", at(0, 0, 305, 300), layer: -1)]
+  expect home(matted + on_paper, under_first) == :near(0)
+}
+
 test "an inset that hangs over the page's edge still lies on its backdrop" {
   objects = [photo("backdrop", at(0, 0, 300, 200)), photo("inset", at(-5, 0, 100, 80))]
   expect home(objects, under_left) == :near(1)
