@@ -245,7 +245,6 @@ fn shared_captions(page_number: Int, items: [SharedCaption], numbering: Numberin
     shared_caption(page_number, item, numbering.sorted_numbers_of(item.photos))
   })
 
-  proof flat_map_same(parts, part => marks(part.text()), items, item => shared_marks(item))
   joined(parts)
 }
 
@@ -267,7 +266,6 @@ fn questions(page_number: Int, items: [Question], numbering: Numbering) -> Html 
     ask(page_number, at + 1, items[at], numbering.sorted_numbers_of(items[at].photos))
   })
 
-  proof flat_map_same(parts, part => marks(part.text()), items, item => question_marks(item))
   joined(parts)
 }
 
@@ -288,8 +286,6 @@ fn photo_links(page_number: Int, numbers: [Int], conjunction: Str) -> Html {
   before_last = " {conjunction} "
   var links: Html = ""
   for at, photo in numbers {
-    invariant is_plain(links.text())
-
     separator = if at == 0 { "" } else if at == numbers.size - 1 { before_last[..] } else { ", " }
     link: Html = "{separator}<a href='#page-{page_number}-photo-{photo}'>photo {photo}</a>"
     prove is_plain(link.text())

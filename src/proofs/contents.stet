@@ -95,6 +95,7 @@ proof fn first_objects_count(page: Page, captions: [Caption], count: Size, words
     first_objects_count(page, captions, index, words)
     one_more_index(captions, index, words)
     if page.objects[index].content is :text(wording) and says(wording, words) {
+      // The only caption with this index is the object's own.
       count_same(
         captions,
         other => other == Caption { index, wording },
